@@ -1,0 +1,31 @@
+// These tests run the real main on a simulated machine.
+import server/scenarios { CommandResult, run_command }
+
+const week_1 = "plant A\nleaves alternate\ndate 2027-03-01\nsoil: stem main\nmain 1: bud B1\n"
+const week_2 = "plant A\ndate 2027-03-08\nsoil: stem main\nmain 1: stem B1\nB1 1: leaf L1\n"
+
+fn with_tool(scene: fn()) {
+  scenarios.run(main, autostart: false, files: [("week1", week_1), ("week2", week_2)], scene)
+}
+
+fn refusal(exit_code: u8, message: Str) -> CommandResult {
+  CommandResult { exit_code, stderr: "schematics: {message}\n" }
+}
+
+test "notes come from files or from standard input" with scenarios {
+  with_tool(() => {
+    from_files = run_command("week1 week2")
+    expect from_files.exit_code == 0
+    expect run_command("", input: "{week_1}{week_2}") == from_files
+  })
+}
+
+test "bad notes exit with 1, and a file that can't be read with 2" with scenarios {
+  with_tool(() => {
+    expect run_command("", input: "# nothing yet") == refusal(1, "the notes have no plants")
+    expect run_command("", input: "\nplant") == refusal(1, "stdin:2: the plant needs a name")
+    expect run_command("", input: concat(["plant A\n", [0xff]]))
+      == refusal(1, "stdin:2: this isn't UTF-8")
+    expect run_command("week1 week3") == refusal(2, "\"week3\": no such file or folder")
+  })
+}

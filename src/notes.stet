@@ -1,0 +1,121 @@
+// Reads the greenhouse's notes, and gathers what they say about each plant. Whether one date's list
+// agrees with another's is checked later, once all of the files have been read.
+import time { Date }
+
+pub type Kind = stem | leaf | bud | flower
+pub type Arrangement = alternate | paired
+
+// Joints are numbered from the base of their stem.
+pub type Joint = Int where it >= 1
+
+pub data Source { file: Text, line: Int }
+
+Source is Shown {
+  fn text(self) -> Text { "{@file}:{@line}" }
+}
+
+pub data Mistake { source: Source, message: Text }
+
+// Where an organ grows.
+pub type Site = soil | joint(stem: Text, number: Joint)
+
+// One mention of an organ in one date's list.
+pub data Sighting { name: Text, kind: Kind, site: Site, date: Date, source: Source }
+
+// All that the notes say about one plant, in the order that it was read.
+pub data Record {
+  name: Text,
+  source: Source,
+  arrangement: Arrangement? = none,
+  dates: List<Date> = [],
+  sightings: List<Sighting> = [],
+}
+
+pub data Notes { records: Map<Text, Record> = Map() }
+
+// Adds one file's notes. A plant may go on from an earlier file, but each file has to name it.
+pub fn Notes.read(edit self, file: Str, text: Str) {
+  var plant: Text? = none, date: Date? = none
+  for index, raw_line in text.trim_prefix("\u{feff}").lines() {
+    line = raw_line.trim()
+    if line.is_empty() or line.starts_with("#") { continue }
+    source = Source { file, line: index + 1 }
+    keyword = line.words().first() else panic("the line isn't blank")
+    rest = line.trim_prefix(keyword).trim()
+
+    if keyword == "plant" {
+      if rest.is_empty() { fail Mistake { source, message: "the plant needs a name" } }
+      _ = @records.get_or_insert(rest, Record { name: rest, source })
+      plant = rest
+      date = none
+      continue
+    }
+
+    name = plant else fail Mistake { source, message: "expected `plant NAME` first" }
+    edit record = @records.get(name) else panic("a plant's line adds its record")
+    match keyword {
+      "leaves" => record.set_arrangement(rest, source)
+      "date" => {
+        day = Date.parse(rest)
+          else fail Mistake { source, message: "expected a date such as 2027-03-01" }
+        _ = record.dates.push_unique(day)
+        date = day
+      }
+      else => {
+        day = date else fail Mistake { source, message: "expected `date YYYY-MM-DD` first" }
+        record.sightings.append(parse_organs(line, day, source))
+      }
+    }
+  }
+}
+
+fn Record.set_arrangement(edit self, word: Str, source: Source) {
+  arrangement = Arrangement.from_name(word)
+    else fail Mistake { source, message: "expected `leaves alternate` or `leaves paired`" }
+  if @arrangement is some(earlier) and earlier != arrangement {
+    fail Mistake { source, message: "the leaves of {@name} were already said to be {earlier.name}" }
+  }
+
+  @arrangement = arrangement
+}
+
+// Reads a line such as "main 2: leaf L3, bud B1".
+fn parse_organs(line: Str, date: Date, source: Source) -> List<Sighting> {
+  (place, some(organs)) = line.cut(':')
+    else fail Mistake { source, message: "expected a list such as `main 2: leaf L3, bud B1`" }
+  site = parse_site(place, source)
+
+  var sightings = List<Sighting>()
+  for organ in organs.split(',') {
+    [word, name] = organ.words().list()
+      else fail Mistake { source, message: "expected a kind and a name, such as `leaf L3`" }
+    kind = Kind.from_name(word)
+      else fail Mistake { source, message: "expected stem, leaf, bud or flower, not `{word}`" }
+    if not is_name(name) {
+      fail Mistake { source, message: "an organ can't be called `{name}`" }
+    }
+
+    sightings.push(Sighting { name, kind, site, date, source })
+  }
+
+  sightings
+}
+
+fn parse_site(place: Str, source: Source) -> Site {
+  if place.trim() == "soil" { return :soil }
+  [stem, digits] = place.words().list() else fail Mistake {
+    source,
+    message: "expected `soil`, or a stem and a joint, before the colon",
+  }
+
+  number = parse_joint(digits)
+    else fail Mistake { source, message: "expected a joint's number, from 1 up, not `{digits}`" }
+  :joint(stem, number)
+}
+
+fn parse_joint(digits: Str) -> Joint? { Joint.of(try digits.to_int()) }
+
+// A stem's name begins the lines for its joints, so it mustn't make them read as anything else.
+fn is_name(word: Str) -> Bool {
+  not (word is "plant" | "leaves" | "date" or word.starts_with("#") or word.has(':'))
+}

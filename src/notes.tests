@@ -1,0 +1,81 @@
+fn read(text: Str) -> Notes {
+  var notes = Notes {}
+  notes.read("n", text)
+  notes
+}
+
+fn complaint(text: Str) -> Text {
+  _ = read(text) catch mistake { return "{mistake.source}: {mistake.message}" }
+  "accepted"
+}
+
+fn march(day: Int) -> Date { Date.of(2027, 3, day) else panic("that's a date") }
+
+const heading = "plant A\ndate 2027-03-01\n"
+
+test "a list gives each organ's name, kind, site, date and line" {
+  notes = read("""
+    # Bench 4
+    plant Basil #7: shaded
+    leaves paired
+
+    date 2027-03-01
+      soil: stem main
+      main 12 : leaf L1,bud  B1
+    """)
+
+  record = notes.records.values()[0]
+  expect record.name == "Basil #7: shaded" and record.arrangement == :paired
+  expect record.dates == [march(1)]
+  expect record.sightings.map(seen => (seen.name, seen.kind, seen.site, seen.source.line)) == [
+    ("main", :stem, :soil, 6),
+    ("L1", :leaf, :joint("main", 12), 7),
+    ("B1", :bud, :joint("main", 12), 7),
+  ]
+}
+
+test "a plant goes on in another file, which has to name it" {
+  var notes = read("{heading}soil: stem main\nplant B")
+  notes.read("later", "\u{feff}plant A\r\ndate 2027-03-08\r\nsoil: stem main\r\n")
+  expect notes.records.keys() == ["A", "B"]
+  expect notes.records.values()[0].sightings.map(seen => seen.date) == [march(1), march(8)]
+  expect notes.read("last", "date 2027-03-15") fails Mistake { .. }
+}
+
+test "a date doesn't carry over to the next plant" {
+  expect complaint("{heading}plant B\nsoil: stem main") == "n:4: expected `date YYYY-MM-DD` first"
+}
+
+test "a wrong heading is refused with its line" {
+  expect complaint("\nleaves paired") == "n:2: expected `plant NAME` first"
+  expect complaint("plant ") == "n:1: the plant needs a name"
+  expect complaint("plant A\ndate 2027-02-30") == "n:2: expected a date such as 2027-03-01"
+  expect complaint("plant A\nleaves whorled")
+    == "n:2: expected `leaves alternate` or `leaves paired`"
+  expect complaint("plant A\nleaves paired\nleaves paired\nleaves alternate")
+    == "n:4: the leaves of A were already said to be paired"
+}
+
+test "a wrong list is refused with its line" {
+  expect complaint("{heading}main 1 leaf L1")
+    == "n:3: expected a list such as `main 2: leaf L3, bud B1`"
+  expect complaint("{heading}main: leaf L1")
+    == "n:3: expected `soil`, or a stem and a joint, before the colon"
+  expect complaint("{heading}main 1: root R1")
+    == "n:3: expected stem, leaf, bud or flower, not `root`"
+
+  organs = each("", "leaf", "leaf L1,", "leaf L1 leaf L2")
+  expect complaint("{heading}main 1: {organs}")
+    == "n:3: expected a kind and a name, such as `leaf L3`"
+}
+
+test "a joint is a whole number from 1 up" {
+  number = each("0", "-1", "1.5", "two", "9223372036854775808")
+  expect complaint("{heading}main {number}: leaf L1")
+    == "n:3: expected a joint's number, from 1 up, not `{number}`"
+}
+
+test "a name that would hide its stem's lines is refused" {
+  name = each("plant", "date", "leaves", "#1", "a:b")
+  expect complaint("{heading}soil: stem {name}") == "n:3: an organ can't be called `{name}`"
+}
