@@ -1,0 +1,59 @@
+// Decides how one organ stands on each of its plant's dates. A stage is a date's position among
+// them.
+import ./notes { Kind }
+
+// What one date's list says about an organ. A stem is implied if the list leaves it out, but has
+// something that grows from it, however far up.
+pub type Evidence = missing | implied | listed(Kind)
+
+pub type Status = to_come | seen | unobserved | shed
+
+pub fn Status.is_standing(self) -> Bool { self is :seen | :unobserved }
+
+pub data Timeline { stages: List<Evidence> }
+
+pub spec fn Timeline.is_known_in(self, from: Int, to: Int) -> Bool {
+  any at in 0..@stages.size { from <= at < to and @stages[at] is not :missing }
+}
+
+pub fn Timeline.status(self, stage: Size) -> Status {
+  require stage < @stages.size
+
+  claim (result is :seen) == (@stages[stage] is :listed(_))
+  claim (result is :to_come) == not @is_known_in(0, stage + 1)
+  claim (result is :shed) == (@is_known_in(0, stage) and not @is_known_in(stage, @stages.size))
+
+  // Nobody is told that an organ fell off when a later list has it.
+  claim every later in stage..@stages.size {
+    if @stages[later] is :listed(_) { result is not :shed }
+  }
+
+  if @stages[stage] is :listed(_) { return :seen }
+  if @stages[..stage + 1].all(evidence => evidence is :missing) { return :to_come }
+  if @stages[stage..].all(evidence => evidence is :missing) { :shed } else { :unobserved }
+}
+
+// Returns what the organ was last known to be, or none if it's still to come.
+pub fn Timeline.kind(self, stage: Size) -> Kind? {
+  require stage < @stages.size
+
+  match try @stages[..stage + 1].last_where(evidence => evidence is not :missing) {
+    :listed(kind) => kind
+    :implied => :stem
+    :missing => none
+  }
+}
+
+// An organ is new when it's first seen, and again when a bud opens into a stem or a flower. The
+// first date has nothing to compare with.
+pub fn Timeline.is_new(self, stage: Size) -> Bool {
+  require stage < @stages.size
+
+  stage > 0 and @stages[stage] is :listed(kind) and @kind(stage - 1) != kind
+}
+
+pub fn Timeline.is_newly_shed(self, stage: Size) -> Bool {
+  require stage < @stages.size
+
+  stage > 0 and @status(stage) is :shed and @status(stage - 1) is not :shed
+}
