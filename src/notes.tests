@@ -1,3 +1,5 @@
+import ./helpers { march }
+
 fn read(text: Str) -> Notes {
   var notes = Notes {}
   notes.read("n", text)
@@ -8,8 +10,6 @@ fn complaint(text: Str) -> Text {
   _ = read(text) catch mistake { return "{mistake.source}: {mistake.message}" }
   "accepted"
 }
-
-fn march(day: Int) -> Date { Date.of(2027, 3, day) else panic("that's a date") }
 
 const heading = "plant A\ndate 2027-03-01\n"
 

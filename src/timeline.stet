@@ -57,3 +57,24 @@ pub fn Timeline.is_newly_shed(self, stage: Size) -> Bool {
 
   stage > 0 and @status(stage) is :shed and @status(stage - 1) is not :shed
 }
+
+// Returns a stem's timeline, with what follows from that of an organ that grows on it.
+pub fn Timeline.implied_by(self, organ: Timeline) -> Timeline {
+  require organ.stages.size == @stages.size
+
+  claim result.stages.size == @stages.size
+  claim every at, evidence in result.stages {
+    if @stages[at] is :missing and organ.stages[at] is not :missing {
+      evidence is :implied
+    } else {
+      evidence == @stages[at]
+    }
+  }
+
+  var stages = @stages
+  for at, evidence in organ.stages {
+    if stages[at] is :missing and evidence is not :missing { stages[at] = :implied }
+  }
+
+  Timeline { stages }
+}

@@ -1,23 +1,13 @@
-// Each letter is a date: a kind's initial, i for implied, or a dot for missing.
-fn timeline(letters: Str) -> Timeline {
-  Timeline { stages: letters.bytes.map(letter => evidence(letter)) }
-}
-
-table evidence(letter: u8) -> Evidence {
-  's'  => :listed(:stem)
-  'l'  => :listed(:leaf)
-  'b'  => :listed(:bud)
-  'f'  => :listed(:flower)
-  'i'  => :implied
-  else => :missing
-}
+import ./helpers { timeline_of }
 
 fn statuses(letters: Str) -> Text {
-  List.filled_by(letters.size, stage => "{timeline(letters).status(stage).name}").join(" ")
+  List.filled_by(letters.size, stage => "{timeline_of(letters).status(stage).name}").join(" ")
 }
 
 fn new_stages(letters: Str) -> List<Int> {
-  List.filled_by(letters.size, stage => Int(stage)).filter(stage => timeline(letters).is_new(stage))
+  List
+    .filled_by(letters.size, stage => Int(stage))
+    .filter(stage => timeline_of(letters).is_new(stage))
 }
 
 test "a gap is unobserved, however long, and a missing end is shed" {
@@ -31,7 +21,7 @@ test "a stem that's only implied is unobserved, and so is the gap before it" {
 }
 
 test "an organ keeps its last known kind while it's missing" {
-  organ = timeline(".b.i.")
+  organ = timeline_of(".b.i.")
   expect List.filled_by(5, stage => organ.kind(stage)) == [none, :bud, :bud, :stem, :stem]
 }
 
@@ -44,7 +34,7 @@ test "an organ is new when it appears or opens, but not on the first date or whe
 }
 
 test "an organ is newly shed on one date only" {
-  organ = timeline(".l.l..")
+  organ = timeline_of(".l.l..")
   expect List.filled_by(6, stage => organ.is_newly_shed(stage))
     == [false, false, false, false, true, false]
 }

@@ -1,0 +1,129 @@
+// One plant's whole history: every organ that it ever had, and what each date's list says of it.
+import time { Date }
+import ./notes { Arrangement, Joint }
+import ./timeline { Timeline }
+
+// The joint that an organ grows from. `stem` is a position among the plant's organs.
+pub data Base { stem: Size, joint: Joint }
+
+// The main stem has no base.
+pub data Organ { name: Text, base: Base?, timeline: Timeline }
+
+pub type Plant {
+  pub readonly name: Text,
+  pub readonly arrangement: Arrangement,
+  pub readonly dates: List<Date>,
+  pub readonly organs: List<Organ>,
+
+  // Each organ's order as a branch. A bud has the order that it would have if it grew out.
+  pub readonly orders: List<Size>,
+}
+  claim is_tree(@organs, @dates.size)
+  claim has_orders(@organs, @orders)
+  claim stems_are_known_from(@organs, @dates.size, 0)
+
+// The main stem comes first, and every other organ comes after its stem.
+pub fn is_tree(organs: [Organ], stage_count: Size) -> Bool {
+  organs.size > 0 and every at, organ in organs {
+    organ.timeline.stages.size == stage_count
+      and if organ.base is some(base) { base.stem < at } else { at == 0 }
+  }
+}
+
+// The main stem's order is 0, and a side branch's is exactly one more than its parent's.
+spec fn has_orders(organs: [Organ], orders: [Size]) -> Bool {
+  orders.size == organs.size and every at, organ in organs {
+    if organ.base is some(base) { orders[at] == orders[base.stem] + 1 } else { orders[at] == 0 }
+  }
+}
+
+// Whenever an organ from `first` on is known to be there, so is its stem.
+spec fn stems_are_known_from(organs: [Organ], stage_count: Size, first: Int) -> Bool {
+  every at in first..organs.size {
+    every stage in 0..stage_count {
+      if organs[at].base is some(base) and organs[at].timeline.stages[stage] is not :missing {
+        organs[base.stem].timeline.stages[stage] is not :missing
+      }
+    }
+  }
+}
+
+pub fn Plant.new(
+  take name: Text,
+  arrangement: Arrangement,
+  take dates: List<Date>,
+  take organs: List<Organ>,
+) -> Plant {
+  require is_tree(organs, dates.size)
+
+  imply_stems(edit organs, dates.size)
+  Plant { name, arrangement, dates, orders: branch_orders(organs, dates.size), organs }
+}
+
+// Marks each stem as implied on the dates when it's missing but something on it isn't. Going from
+// the tips down carries that through any number of missing stems.
+fn imply_stems(edit organs: List<Organ>, stage_count: Size) {
+  proved require is_tree(organs, stage_count)
+
+  claim is_tree(organs, stage_count)
+  claim stems_are_known_from(organs, stage_count, 0)
+
+  for at in reverse 0..organs.size {
+    invariant is_tree(organs, stage_count)
+    invariant stems_are_known_from(organs, stage_count, at)
+
+    base = organs[at].base else continue
+    organs[base.stem].timeline = organs[base.stem].timeline.implied_by(organs[at].timeline)
+  }
+}
+
+fn branch_orders(organs: [Organ], stage_count: Size) -> List<Size> {
+  proved require is_tree(organs, stage_count)
+
+  claim has_orders(organs, result)
+
+  var orders = List<Size>()
+  for organ in organs {
+    orders.push(if organ.base is some(base) { orders[base.stem] + 1 } else { 0 })
+  }
+
+  orders
+}
+
+// Nothing that's still there hangs from a stem that's marked shed, or that's still to come.
+pub proof fn nothing_floats(plant: Plant, organ: Size, stage: Size) {
+  require organ < plant.organs.size, stage < plant.dates.size
+
+  claim if plant.organs[organ].base is some(base)
+      and plant.organs[organ].timeline.status(stage).is_standing() {
+    plant.organs[base.stem].timeline.status(stage).is_standing()
+  }
+}
+
+pub fn Organ.is_standing_stem(self, stage: Size) -> Bool {
+  @timeline.status(stage).is_standing() and @timeline.kind(stage) == :stem
+}
+
+// Counts the standing stems of one order among the first few organs.
+spec fn Plant.stems_among(self, few: Int, order: Int, stage: Size) -> Int {
+  range_list(0, few).count(at => @orders[at] == order and @organs[at].is_standing_stem(stage))
+}
+
+// Returns how many stems of each order are standing, up to the highest order of any organ.
+pub fn Plant.tally(self, stage: Size) -> List<Size> {
+  require stage < @dates.size
+
+  claim every order in @orders { order < result.size }
+  claim every order, count in result { count == @stems_among(@organs.size, order, stage) }
+
+  highest = @orders.max() else panic("a plant has a main stem")
+  var counts = List<Size>.filled(highest + 1, 0)
+  for at, organ in @organs {
+    invariant counts.size == highest + 1
+    invariant every order, count in counts { count == @stems_among(at, order, stage) }
+
+    if organ.is_standing_stem(stage) { counts[@orders[at]] += 1 }
+  }
+
+  counts
+}
