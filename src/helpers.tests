@@ -1,5 +1,8 @@
-// Short ways for tests to write dates and timelines.
+// Short ways for tests to write dates, timelines and plants.
 import time { Date }
+import ./history
+import ./notes { Notes }
+import ./plant { Plant }
 import ./timeline { Evidence, Timeline }
 
 pub fn march(day: Int) -> Date { Date.of(2027, 3, day) else panic("that's a date") }
@@ -16,4 +19,11 @@ table evidence(letter: u8) -> Evidence {
   'f'  => :listed(:flower)
   'i'  => :implied
   else => :missing
+}
+
+// Returns the first plant in these notes, whose file is called n.
+pub fn plant_from(text: Str) -> Plant {
+  var all = Notes {}
+  all.read("n", text)
+  history.combine(all.records.values()[0])
 }

@@ -1,7 +1,9 @@
 import cli
 import io
 import system
+import ./history
 import ./notes { Mistake, Notes }
+import ./plant { Plant }
 
 // Draws each plant in the notes as a row of growth stages, in one SVG picture.
 data Options {
@@ -10,7 +12,7 @@ data Options {
 
 Options is cli.Cli { files as "FILE" }
 
-fn read_notes(files: [cli.File]) -> Notes {
+fn read_plants(files: [cli.File]) -> List<Plant> {
   var all = Notes {}
   if files.is_empty() { all.read("stdin", decode("stdin", io.read_stdin())) }
   for file in files {
@@ -18,7 +20,7 @@ fn read_notes(files: [cli.File]) -> Notes {
     all.read(name, decode(name, io.reader(file.path()).read_all()))
   }
 
-  all
+  all.records.values().map(record => history.combine(record))
 }
 
 fn decode(file: Str, bytes: [u8]) -> Text {
@@ -35,14 +37,14 @@ fn report(exit_code: u8, message: Str) -> u8 {
 
 fn main() -> u8 {
   options = cli.read<Options>("schematics") catch e { return cli.report(e) }
-  all = read_notes(options.files) catch e {
+  plants = read_plants(options.files) catch e {
     return match e {
       Mistake(mistake) => report(1, "{mistake.source}: {mistake.message}")
       io.Error(error) => report(2, "{error}")
     }
   }
 
-  if all.records.is_empty() { return report(1, "the notes have no plants") }
-  for name, _ in all.records { Console.print(name) }
+  if plants.is_empty() { return report(1, "the notes have no plants") }
+  for each in plants { Console.print(each.name) }
   0
 }
