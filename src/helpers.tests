@@ -27,3 +27,7 @@ pub fn plant_from(text: Str) -> Plant {
   all.read("n", text)
   history.combine(all.records.values()[0])
 }
+
+pub fn one_date_plant(leaves: Str, lists: Str) -> Plant {
+  plant_from("plant A\nleaves {leaves}\ndate 2027-03-01\nsoil: stem main\n{lists}")
+}

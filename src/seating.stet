@@ -1,0 +1,85 @@
+// Decides where along its stem, and on which side, each organ sits. It looks at all the organs that
+// a plant ever had, so a seat is kept for one that's still to come, and after one is shed.
+import ./notes { Arrangement, Joint }
+import ./plant { Plant }
+
+// A longer run of bare joints is left out, and drawn as a break in the stem.
+const max_bare_joints = 5
+
+pub table Side | sign: Int {
+  left         | -1
+  right        | 1
+}
+
+fn Side.opposite(self) -> Side {
+  if self is :left { :right } else { :left }
+}
+
+pub data Seat { organ: Size, side: Side }
+
+// A point on a stem. Each side has room for a leaf, and for a bud, a flower or a shoot in that
+// leaf's axil. A joint is one knot, or several in a row if it bears more than that.
+pub data Knot { joint: Joint, seats: List<Seat> = [] }
+
+data Child { organ: Size, joint: Joint, is_leaf: Bool }
+
+// Returns each organ's knots, from its base up. An organ that's never a stem has none.
+pub fn seat_organs(plant: Plant) -> List<List<Knot>> {
+  last_stage = plant.dates.size - 1
+  var children = List.filled(plant.organs.size, List<Child>())
+  for at, organ in plant.organs {
+    base = organ.base else continue
+    is_leaf = organ.timeline.kind(last_stage) == :leaf
+    children[base.stem].push(Child { organ: at, joint: base.joint, is_leaf })
+  }
+
+  var knots = List.filled(plant.organs.size, List<Knot>())
+  var sides = List.filled(plant.organs.size, Side.left)
+  for at, organ in plant.organs {
+    if organ.timeline.kind(last_stage) != :stem { continue }
+    knots[at] = seat_stem(children[at], plant.arrangement, sides[at])
+    for knot in knots[at] {
+      for seat in knot.seats { sides[seat.organ] = seat.side }
+    }
+  }
+
+  knots
+}
+
+// `outward` is the side that faces away from the stem's parent.
+fn seat_stem(children: [Child], arrangement: Arrangement, outward: Side) -> List<Knot> {
+  var knots = List<Knot>(), reached = 0
+  for group in children.sorted_by(child => child.joint).chunks_by(child => child.joint) {
+    joint = group[0].joint
+    if joint - reached - 1 <= max_bare_joints {
+      for bare in reached + 1..joint { knots.push(Knot { joint: bare }) }
+    }
+
+    knots.append(seat_joint(group, joint, sides_at(joint, group, arrangement, outward)))
+    reached = joint
+  }
+
+  if knots.is_empty() { [Knot { joint: 1 }] } else { knots }
+}
+
+// Returns the sides that a joint's organs fill, in turn.
+fn sides_at(joint: Joint, group: [Child], arrangement: Arrangement, outward: Side) -> List<Side> {
+  if arrangement is :paired { return [:left, :right] }
+  side = if joint % 2 == 1 { outward } else { outward.opposite() }
+
+  // Seed leaves come in a pair even on a plant whose other leaves alternate.
+  if group.count(child => child.is_leaf) > 1 { [side, side.opposite()] } else { [side] }
+}
+
+// Leaves and other organs are counted apart, which puts the first bud in the first leaf's axil.
+fn seat_joint(group: [Child], joint: Joint, sides: [Side]) -> List<Knot> {
+  var knots = List<Knot>(), leaves = 0, others = 0
+  for child in group {
+    edit rank = if child.is_leaf { leaves } else { others }
+    knots.grow_to(rank / sides.size + 1, Knot { joint })
+    knots[rank / sides.size].seats.push(Seat { organ: child.organ, side: sides[rank % sides.size] })
+    rank += 1
+  }
+
+  knots
+}
