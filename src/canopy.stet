@@ -1,0 +1,116 @@
+// Finds a height for each row and a place for each node, so that every node has room around it.
+// Lengths are in pixels, with x to the right of the main stem and y up from the soil.
+import ./rows { Node, Row, is_stacked }
+
+// The least distance between neighbors in a row, and between rows.
+pub const spacing = 56
+
+pub data Level { y: Int, xs: List<Int> }
+
+pub spec fn is_spread(xs: [Int]) -> Bool {
+  every right in 0..xs.size {
+    every left in 0..right { xs[right] - xs[left] >= spacing }
+  }
+}
+
+// No internode leans more than 7 across for 5 up, or it would graze the organs beside its ends.
+spec fn is_upright(row: Row, level: Level, lower: Level) -> Bool {
+  level.y - lower.y >= spacing and every at, node in row.nodes {
+    5 * (level.xs[at] - lower.xs[node.below]).abs() <= 7 * (level.y - lower.y)
+  }
+}
+
+pub fn arrange(stack: [Row]) -> List<Level> {
+  proved require is_stacked(stack)
+
+  claim result.size == stack.size
+  claim every at, level in result {
+    level.xs.size == stack[at].nodes.size and is_spread(level.xs)
+  }
+
+  claim every at in 1..stack.size { is_upright(stack[at], result[at], result[at - 1]) }
+
+  places = find_places(stack)
+  var levels = List<Level>()
+  for at, row in stack {
+    y = if at == 0 {
+      0
+    } else {
+      levels[at - 1].y + rise(row.nodes, places[at], places[at - 1])
+    }
+
+    levels.push(Level { y, xs: places[at] })
+  }
+
+  levels
+}
+
+// Returns how far a row has to be above the one below it.
+fn rise(nodes: [Node], xs: [Int], lower_xs: [Int]) -> Int {
+  claim result >= spacing
+  claim every at, node in nodes { 5 * (xs[at] - lower_xs[node.below]).abs() <= 7 * result }
+
+  var height = spacing
+  for at, node in nodes {
+    height = max(height, (5 * (xs[at] - lower_xs[node.below]).abs()).ceil_div(7))
+  }
+
+  height
+}
+
+fn find_places(stack: [Row]) -> List<List<Int>> {
+  claim result.size == stack.size
+  claim every at, xs in result { xs.size == stack[at].nodes.size and is_spread(xs) }
+
+  leans = natural_leans(stack)
+  var places = List<List<Int>>()
+  for at, row in stack {
+    wanted = List.filled_by(row.nodes.size, index => {
+      if at == 0 { 0 } else { places[at - 1][row.nodes[index].below] + leans[at][index] }
+    })
+
+    places.push(spread(wanted, row.middle))
+  }
+
+  places
+}
+
+// Returns how far each internode would go sideways with nothing in its way. A shoot sets out at an
+// angle to its parent, and then turns up toward the light.
+fn natural_leans(stack: [Row]) -> List<List<Int>> {
+  var leans = List<List<Int>>()
+  for at, row in stack {
+    leans.push(row.nodes.map(node => {
+      if at == 0 { return 0 }
+      before = leans[at - 1][node.below]
+      if node.fork is some(side) { before / 2 + side.sign * spacing } else { before * 2 / 3 }
+    }))
+  }
+
+  leans
+}
+
+// Moves nodes outward from the main stem, each just far enough to clear its inner neighbor.
+fn spread(take xs: List<Int>, middle: Size) -> List<Int> {
+  require middle < xs.size
+
+  claim result.size == (old xs).size and result[middle] == 0 and is_spread(result)
+
+  xs[middle] = 0
+  for at in middle + 1..xs.size { xs[at] = max(xs[at], xs[at - 1] + spacing) }
+  for at in reverse 0..middle { xs[at] = min(xs[at], xs[at + 1] - spacing) }
+  xs
+}
+
+// Two internodes never cross: one that ends to the left of another doesn't start to its right.
+pub proof fn internodes_never_cross(stack: [Row], at: Size, first: Size, second: Size) {
+  require is_stacked(stack), 1 <= at < stack.size
+  require first < stack[at].nodes.size, second < stack[at].nodes.size
+
+  claim if arrange(stack) returns levels {
+    if levels[at].xs[first] <= levels[at].xs[second] {
+      levels[at - 1].xs[stack[at].nodes[first].below]
+        <= levels[at - 1].xs[stack[at].nodes[second].below]
+    }
+  }
+}
