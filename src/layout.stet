@@ -6,7 +6,7 @@ import ./rows
 import ./seating { Knot, Seat }
 
 // How far an organ turns from its stem. A bud sits in the axil, between the stem and the leaf.
-const leaf_turn = 76.0
+const leaf_turn = 80.0
 const bud_turn = 33.0
 
 // How far a leaf turns from a shoot in its axil.
@@ -60,6 +60,10 @@ fn trace_stems(knots: [List<Knot>]) -> List<List<Point>> {
 
 fn bearing(from: Point, to: Point) -> F64 {
   F64(to.x - from.x).atan2(F64(to.y - from.y)).to_degrees()
+}
+
+pub fn midway(from: Point, to: Point) -> Pose {
+  Pose { point: Point { x: (from.x + to.x) / 2, y: (from.y + to.y) / 2 }, angle: bearing(from, to) }
 }
 
 // At each knot, a stem heads halfway between the internode below it and the one above.

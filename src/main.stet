@@ -4,6 +4,7 @@ import system
 import ./history
 import ./notes { Mistake, Notes }
 import ./plant { Plant }
+import ./sheet
 
 // Draws each plant in the notes as a row of growth stages, in one SVG picture.
 data Options {
@@ -45,6 +46,6 @@ fn main() -> u8 {
   }
 
   if plants.is_empty() { return report(1, "the notes have no plants") }
-  for each in plants { Console.print(each.name) }
+  io.write_stdout(sheet.draw(plants)) catch e { return report(3, "the picture was lost: {e}") }
   0
 }

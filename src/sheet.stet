@@ -1,0 +1,79 @@
+// Puts the whole picture together: a row for each plant, with a panel for each of its dates.
+import markup
+import ./drawing { organ_reach }
+import ./layout { Place }
+import ./plant { Plant }
+
+const margin = 28
+const name_height = 44
+const date_height = 36
+const min_panel_width = 190
+
+// How far a plant's drawings go from its foot.
+data Extent { left: Int, right: Int, top: Int }
+
+fn extent_of(places: [Place]) -> Extent {
+  var left = 0, right = 0, top = 0
+  for place in places {
+    for bend in place.bends {
+      left = max(left, -bend.point.x)
+      right = max(right, bend.point.x)
+      top = max(top, bend.point.y)
+    }
+  }
+
+  Extent { left: left + organ_reach, right: right + organ_reach, top: top + organ_reach }
+}
+
+// All of the panels have the same width and scale, so that plants can be compared.
+pub fn draw(plants: [Plant]) -> Text {
+  layouts = plants.map(each => layout.place_organs(each))
+  extents = layouts.map(places => extent_of(places))
+  var panel_width = min_panel_width
+  for extent in extents {
+    panel_width = max(panel_width, extent.left + extent.right + margin)
+  }
+
+  var bands = List<Html>(), width = 0, height = margin
+  for at, each in plants {
+    band = draw_plant(each, layouts[at], extents[at], panel_width)
+    bands.push("<g transform=\"translate({margin} {height})\">\n{band.picture}</g>\n")
+    width = max(width, band.width + 2 * margin)
+    height += band.height + margin
+  }
+
+  picture: Html = """
+    <svg xmlns="http://www.w3.org/2000/svg" width="{width}" height="{height}" viewBox="0 0 {width} {height}">
+    {drawing.shapes}<rect width="{width}" height="{height}" fill="#fffdf7"/>
+    {bands}</svg>
+
+    """
+  picture.xml()
+}
+
+// A strip across the sheet, with its top left corner at the origin.
+data Band { picture: Html, width: Int, height: Int }
+
+fn draw_plant(plant: Plant, places: [Place], extent: Extent, panel_width: Int) -> Band {
+  soil = name_height + extent.top
+  foot = (panel_width + extent.left - extent.right) / 2
+  var panels = List<Html>()
+  for stage, date in plant.dates {
+    panels.push("""
+      <g class="stage" transform="translate({stage * panel_width + foot} {soil})">
+      <path d="M{margin / 2 - foot} 0h{panel_width - margin}" stroke="#b9a88c" stroke-width="2"/>
+      <text class="date" x="{panel_width / 2 - foot}" y="24">{date.text()}</text>
+      {drawing.draw_stage(plant, places, stage)}</g>
+
+      """)
+  }
+
+  Band {
+    picture: """
+      <text class="name" y="22">{plant.name}</text>
+      {panels}
+      """,
+    width: plant.dates.size * panel_width,
+    height: soil + date_height,
+  }
+}

@@ -1,0 +1,63 @@
+// Reads a finished picture back, so that tests judge what a person would be shown.
+import html
+
+pub data Drawn {
+  title: Text = "",
+  class: Text,
+  shapes: List<Text> = [],      // the outlines that it uses, such as leaf or scar
+  transforms: List<Text> = [],  // where each of those is put
+  path: Text = "",              // a stem's line
+}
+
+pub fn Drawn.name(self) -> Str { @title.cut(':').0 }
+
+pub data Panel { organs: List<Drawn> = [], texts: List<Text> = [], glow_count: Int = 0 }
+
+pub fn Panel.organ(self, name: Str) -> Drawn? { @organs.first_where(organ => organ.name() == name) }
+
+// Returns the panels of all of the plants, in order.
+pub fn panels_of(svg: Str) -> List<Panel> {
+  var panels = List<Panel>(), open = List<Text>(), element = ""
+  for token in html.tokens(svg) {
+    match token {
+      :start(tag) => {
+        element = tag.name
+        class = tag.get("class") else ""
+        if element == "g" { open.push(class) }
+        if class == "stage" { panels.push(Panel {}) }
+        if open.has("stage") {
+          panels[panels.size - 1].add(tag, open.any(each => is_organ(each)))
+        }
+      }
+      :end(name) => {
+        if name == "g" { _ = open.pop() }
+        element = ""
+      }
+      :text(text) if open.has("stage") => {
+        edit panel = panels[panels.size - 1]
+        if element == "title" { panel.organs[panel.organs.size - 1].title = text }
+        if element == "text" { panel.texts.push(text) }
+      }
+      else => {}
+    }
+  }
+
+  panels
+}
+
+fn is_organ(class: Str) -> Bool { class.cut(' ').0 is "stem" | "leaf" | "bud" | "flower" }
+
+fn Panel.add(edit self, tag: html.Tag, is_in_organ: Bool) {
+  class = tag.get("class") else ""
+  shape = (tag.get("href") else "").trim_prefix("#")
+  if class == "glow" or shape.ends_with("_glow") { @glow_count += 1 }
+  if not is_in_organ { return }
+  if is_organ(class) { @organs.push(Drawn { class }) }
+
+  edit organ = @organs[@organs.size - 1]
+  if class == "axis" { organ.path = tag.get("d") else panic("a stem has a line") }
+  if tag.name == "use" {
+    organ.shapes.push(shape)
+    organ.transforms.push(tag.get("transform") else panic("a shape has a place"))
+  }
+}
