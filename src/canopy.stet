@@ -5,6 +5,9 @@ import ./rows { Node, Row, is_stacked }
 // The least distance between neighbors in a row, and between rows.
 pub const spacing = 56
 
+// Enough to spread a bend over several joints. Nodes are clear of each other after any number.
+const easing_passes = 40
+
 pub data Level { y: Int, xs: List<Int> }
 
 pub spec fn is_spread(xs: [Int]) -> Bool {
@@ -72,7 +75,31 @@ fn find_places(stack: [Row]) -> List<List<Int>> {
     places.push(spread(wanted, row.middle))
   }
 
+  for _ in 0..easing_passes {
+    for at in 1..stack.size {
+      places[at] = spread(eased(stack, leans, places, at), stack[at].middle)
+    }
+  }
+
   places
+}
+
+// Returns where a row's nodes would like to be, which is midway between where the internode below
+// and the one above would put them. So a shoot that's pushed aside starts to bend well before the
+// obstacle, and doesn't kink at it.
+fn eased(stack: [Row], leans: [List<Int>], places: [List<Int>], at: Size) -> List<Int> {
+  claim result.size == stack[at].nodes.size
+
+  nodes = stack[at].nodes
+  var xs =
+    List.filled_by(nodes.size, index => places[at - 1][nodes[index].below] + leans[at][index])
+  above = stack.get(at + 1) else return xs
+  for index, node in above.nodes {
+    if node.fork is not none { continue }
+    xs[node.below] = (xs[node.below] + places[at + 1][index] - leans[at + 1][index]) / 2
+  }
+
+  xs
 }
 
 // Returns how far each internode would go sideways with nothing in its way. A shoot sets out at an

@@ -19,3 +19,18 @@ test "a row rises further when an internode has far to go" {
   expect rise([node], [78], [0]) == 56
   expect rise([node], [-141], [0]) == 101
 }
+
+test "a shoot bends early to clear one that forks above it" {
+  lower = "main 1: stem A\nA 4: leaf L\nmain 5: leaf M\n"
+  alone = arranged(lower).map(level => level.xs[0])
+  crowded = arranged("{lower}main 2: stem B\nB 3: leaf N\nmain 3: stem C, leaf O\nC 2: leaf P")
+    .map(level => level.xs[0])
+
+  // In row 2, A has only the main stem beside it.
+  expect alone[2] == -56 and crowded[2] < alone[2]
+
+  // It never turns outward again once it has begun to turn up.
+  for at in 3..crowded.size {
+    expect crowded[at - 1] - crowded[at] <= crowded[at - 2] - crowded[at - 1]
+  }
+}
