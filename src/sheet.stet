@@ -3,11 +3,12 @@ import markup
 import ./drawing { organ_reach }
 import ./layout { Place }
 import ./plant { Plant }
+import ./tally { Tallies }
 
 const margin = 28
 const name_height = 44
-const date_height = 36
-const min_panel_width = 190
+const date_height = 32
+const min_panel_width = 220
 
 // How far a plant's drawings go from its foot.
 data Extent { left: Int, right: Int, top: Int }
@@ -25,10 +26,14 @@ fn extent_of(places: [Place]) -> Extent {
   Extent { left: left + organ_reach, right: right + organ_reach, top: top + organ_reach }
 }
 
-// All of the panels have the same width and scale, so that plants can be compared.
+// What all of the panels share, so that plants can be compared.
+data Scale { panel_width: Int, full_bar: Size }
+
 pub fn draw(plants: [Plant]) -> Text {
   layouts = plants.map(each => layout.place_organs(each))
   extents = layouts.map(places => extent_of(places))
+  tallies = plants.map(each => tally.of(each))
+  full_bar = tally.full_bar(tallies)
   var panel_width = min_panel_width
   for extent in extents {
     panel_width = max(panel_width, extent.left + extent.right + margin)
@@ -36,7 +41,7 @@ pub fn draw(plants: [Plant]) -> Text {
 
   var bands = List<Html>(), width = 0, height = margin
   for at, each in plants {
-    band = draw_plant(each, layouts[at], extents[at], panel_width)
+    band = draw_plant(each, layouts[at], extents[at], tallies[at], Scale { panel_width, full_bar })
     bands.push("<g transform=\"translate({margin} {height})\">\n{band.picture}</g>\n")
     width = max(width, band.width + 2 * margin)
     height += band.height + margin
@@ -54,15 +59,24 @@ pub fn draw(plants: [Plant]) -> Text {
 // A strip across the sheet, with its top left corner at the origin.
 data Band { picture: Html, width: Int, height: Int }
 
-fn draw_plant(plant: Plant, places: [Place], extent: Extent, panel_width: Int) -> Band {
+fn draw_plant(
+  plant: Plant,
+  places: [Place],
+  extent: Extent,
+  tallies: Tallies,
+  scale: Scale,
+) -> Band {
+  panel_width = scale.panel_width
   soil = name_height + extent.top
   foot = (panel_width + extent.left - extent.right) / 2
+  center = panel_width / 2 - foot
   var panels = List<Html>()
   for stage, date in plant.dates {
     panels.push("""
       <g class="stage" transform="translate({stage * panel_width + foot} {soil})">
       <path d="M{margin / 2 - foot} 0h{panel_width - margin}" stroke="#b9a88c" stroke-width="2"/>
-      <text class="date" x="{panel_width / 2 - foot}" y="24">{date.text()}</text>
+      <text class="date" x="{center}" y="24">{date.text()}</text>
+      {tallies.draw(stage, scale.full_bar, center, date_height)}
       {drawing.draw_stage(plant, places, stage)}</g>
 
       """)
@@ -74,6 +88,6 @@ fn draw_plant(plant: Plant, places: [Place], extent: Extent, panel_width: Int) -
       {panels}
       """,
     width: plant.dates.size * panel_width,
-    height: soil + date_height,
+    height: soil + date_height + tallies.height(),
   }
 }

@@ -1,0 +1,62 @@
+// Draws the count of side branches of each order, as a small bar chart under each date.
+import markup
+import ./drawing
+import ./plant { Plant }
+
+const line_height = 19
+const longest_bar = 80
+
+// Small counts share one scale, where a branch is a tenth of the longest bar.
+const least_full_bar = 10
+
+// For each date, how many branches of order 1, 2 and so on are standing. All dates go up to the
+// same order, which is the highest that the plant ever has, so that their lines can be read across.
+pub data Tallies { stages: List<List<Size>>, order_count: Size }
+
+pub fn of(plant: Plant) -> Tallies {
+  all = List.filled_by(plant.dates.size, stage => plant.tally(stage))
+  var order_count: Size = 0
+  for counts in all {
+    if counts.find_last_where(count => count > 0) is some(order) {
+      order_count = max(order_count, order)
+    }
+  }
+
+  Tallies { stages: all.map(counts => copy counts[1..order_count + 1]), order_count }
+}
+
+// Returns the count that fills a bar, so that bars can be compared across these plants.
+pub fn full_bar(all: [Tallies]) -> Size {
+  var most: Size = least_full_bar
+  for tallies in all {
+    for counts in tallies.stages {
+      for count in counts { most = max(most, count) }
+    }
+  }
+
+  most
+}
+
+pub fn Tallies.height(self) -> Int { max(@order_count, 1) * line_height }
+
+// The chart hangs from (center, top).
+pub fn Tallies.draw(self, stage: Size, full: Size, center: Int, top: Int) -> Html {
+  if @order_count == 0 {
+    return "<text class=\"faint\" text-anchor=\"middle\" x=\"{center}\" y=\"{top + 14}\">no side branches</text>\n"
+  }
+
+  var lines = List<Html>()
+  for index, count in @stages[stage] {
+    order = index + 1
+    y = top + index * line_height
+    bar = (count * longest_bar).ceil_div(full)
+    lines.push("""
+      <text text-anchor="end" x="{center - 18}" y="{y + 14}">order {order}</text>
+      <rect class="{drawing.order_class(order)}" fill="currentColor" x="{center - 12}" y="{y + 4}" width="{bar}" height="11"/>
+      <text x="{center - 7 + bar}" y="{y + 14}">{count}</text>
+
+      """)
+  }
+
+  "{lines}"
+}
