@@ -2,7 +2,7 @@
 text { font-family: Helvetica, Arial, sans-serif; font-size: 14px; fill: #33302a }
 .name { font-size: 22px; font-weight: bold }
 .date { font-size: 16px; font-weight: bold; text-anchor: middle }
-.faint { fill: #7b7568 }
+.faint { font-size: 14px; font-weight: normal; fill: #7b7568 }
 .order-0 { color: #5b4630; stroke-width: 4.5 }
 .order-1 { color: #2b7a4b; stroke-width: 3.2 }
 .order-2 { color: #1f74b0; stroke-width: 2.4 }

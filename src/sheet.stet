@@ -1,14 +1,20 @@
 // Puts the whole picture together: a row for each plant, with a panel for each of its dates.
 import markup
+import unicode
 import ./drawing { organ_reach }
 import ./layout { Place }
+import ./legend
 import ./plant { Plant }
 import ./tally { Tallies }
 
 const margin = 28
 const name_height = 44
 const date_height = 32
+const joint_numbers_width = 26
 const min_panel_width = 220
+
+// A generous width for one letter of a plant's name, whose font is up to the viewer.
+const name_letter_width = 20
 
 // How far a plant's drawings go from its foot.
 data Extent { left: Int, right: Int, top: Int }
@@ -33,16 +39,29 @@ pub fn draw(plants: [Plant]) -> Text {
   layouts = plants.map(each => layout.place_organs(each))
   extents = layouts.map(places => extent_of(places))
   tallies = plants.map(each => tally.of(each))
-  full_bar = tally.full_bar(tallies)
   var panel_width = min_panel_width
   for extent in extents {
     panel_width = max(panel_width, extent.left + extent.right + margin)
   }
 
-  var bands = List<Html>(), width = 0, height = margin
+  scale = Scale { panel_width, full_bar: tally.full_bar(tallies) }
+  var bands: List<Band> = [
+    Band { picture: legend.draw(), width: legend.width, height: legend.height },
+  ]
   for at, each in plants {
-    band = draw_plant(each, layouts[at], extents[at], tallies[at], Scale { panel_width, full_bar })
-    bands.push("<g transform=\"translate({margin} {height})\">\n{band.picture}</g>\n")
+    bands.push(draw_plant(each, layouts[at], extents[at], tallies[at], scale))
+  }
+
+  stack_bands(bands)
+}
+
+// A strip across the sheet, with its top left corner at the origin.
+data Band { picture: Html, width: Int, height: Int }
+
+fn stack_bands(bands: [Band]) -> Text {
+  var placed = List<Html>(), width = 0, height = margin
+  for band in bands {
+    placed.push("<g transform=\"translate({margin} {height})\">\n{band.picture}</g>\n")
     width = max(width, band.width + 2 * margin)
     height += band.height + margin
   }
@@ -50,14 +69,11 @@ pub fn draw(plants: [Plant]) -> Text {
   picture: Html = """
     <svg xmlns="http://www.w3.org/2000/svg" width="{width}" height="{height}" viewBox="0 0 {width} {height}">
     {drawing.shapes}<rect width="{width}" height="{height}" fill="#fffdf7"/>
-    {bands}</svg>
+    {placed}</svg>
 
     """
   picture.xml()
 }
-
-// A strip across the sheet, with its top left corner at the origin.
-data Band { picture: Html, width: Int, height: Int }
 
 fn draw_plant(
   plant: Plant,
@@ -73,7 +89,7 @@ fn draw_plant(
   var panels = List<Html>()
   for stage, date in plant.dates {
     panels.push("""
-      <g class="stage" transform="translate({stage * panel_width + foot} {soil})">
+      <g class="stage" transform="translate({joint_numbers_width + stage * panel_width + foot} {soil})">
       <path d="M{margin / 2 - foot} 0h{panel_width - margin}" stroke="#b9a88c" stroke-width="2"/>
       <text class="date" x="{center}" y="24">{date.text()}</text>
       {tallies.draw(stage, scale.full_bar, center, date_height)}
@@ -82,12 +98,28 @@ fn draw_plant(
       """)
   }
 
+  width = joint_numbers_width + plant.dates.size * panel_width
   Band {
     picture: """
-      <text class="name" y="22">{plant.name}</text>
-      {panels}
+      <text class="name" y="22">{plant.name} <tspan class="faint">{plant.arrangement.name} leaves</tspan></text>
+      {draw_joint_lines(places[0], soil, width)}{panels}
       """,
-    width: plant.dates.size * panel_width,
+    width: max(width, unicode.display_width(plant.name) * name_letter_width + min_panel_width),
     height: soil + date_height + tallies.height(),
   }
+}
+
+// Rules a numbered line through each of the main stem's joints, to lead the eye from date to date.
+fn draw_joint_lines(main: Place, soil: Int, width: Int) -> Html {
+  var lines = List<Html>()
+  for step, knot in main.knots {
+    if step > 0 and main.knots[step - 1].joint == knot.joint { continue }
+    y = soil - main.bends[step].point.y
+    lines.push("""
+      <path d="M0 {y}H{width}" stroke="#eee8d8"/><text class="faint" y="{y - 4}">{knot.joint}</text>
+
+      """)
+  }
+
+  "{lines}"
 }

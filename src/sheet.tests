@@ -59,12 +59,12 @@ test "a stem grows with its organs, and what's still to come isn't drawn" {
 test "joints that are left out show as a break, and a crowded joint as a swelling" {
   svg = draw([one_date_plant("alternate", "main 40: bud A, bud B")])
   expect panels_of(svg)[0].organ("main")?.shapes == ["gap", "joint", "joint"]
-  expect svg.count("class=\"swelling\"") == 1
+  expect svg.count("class=\"swelling\"") == 2  // The other is in the key.
 }
 
 test "names can't break the picture" {
   svg = draw([plant_from("plant <b>&\u{1}\nleaves paired\ndate 2027-03-01\nsoil: stem </title>")])
-  expect svg.contains(">&lt;b&gt;&amp;\u{fffd}<")
+  expect svg.contains(">&lt;b&gt;&amp;\u{fffd} <tspan")
   expect panels_of(svg)[0].organs[0].name() == "</title>"
 }
 
@@ -77,4 +77,11 @@ test "each date has a tally up to the plant's highest order" {
     "2027-03-22, order 1, 1, order 2, 1",
     "2027-03-01, no side branches",
   ]
+}
+
+test "the picture has a key, and numbers each of the main stem's joints once" {
+  svg = draw([one_date_plant("alternate", "main 2: bud A, bud B\nmain 40: leaf L")])
+  expect [">flowering<", ">unobserved<", ">alternate leaves<", ">1<", ">2<", ">40<", ">3<"].map(
+    text => svg.count(text)
+  ) == [1, 1, 1, 1, 1, 1, 0]
 }
