@@ -15,10 +15,13 @@ const max_handle = 22.0
 // How far a stem goes on past its last joint.
 const tip_length = 13.0
 
+// How far from its joint a shed organ's cross is.
+const scar_distance = 12.0
+
 // The outlines that organs share, which point up from their joints.
 pub const shapes: Html = embed "shapes.svg"
 
-pub type Shape = leaf | bud | flower | leaf_glow | bud_glow | flower_glow | joint | scar | gap
+pub type Shape = leaf | bud | flower | leaf_glow | bud_glow | flower_glow | joint | gap
 
 // Returns the class that sets a stem's color and width. High orders reuse the colors.
 pub fn order_class(order: Size) -> Text {
@@ -39,7 +42,7 @@ pub fn draw_stage(plant: Plant, places: [Place], stage: Size) -> Html {
 
     figure = draw_organ(plant, at, kind, places[at], stage)
     body: Html = if has_body { figure.body } else { "" }
-    scar: Html = if has_scar { put_shape(:scar, places[at].pose) } else { "" }
+    scar: Html = if has_scar { draw_scar(places[at].pose) } else { "" }
     is_new = organ.timeline.is_new(stage)
     if is_new { glows.push(figure.glow) }
 
@@ -91,6 +94,11 @@ fn knots_grown(plant: Plant, place: Place, stage: Size) -> Size {
 pub fn put_shape(shape: Shape, pose: Pose) -> Html {
   transform = "translate({pose.point.x} {-pose.point.y}) rotate({number(pose.angle)})"
   "<use href=\"#{shape}\" transform=\"{transform}\"/>"
+}
+
+// The cross doesn't turn with its organ, since at some angles it would read as a plus sign.
+pub fn draw_scar(pose: Pose) -> Html {
+  "<use href=\"#scar\" transform=\"translate({ahead(pose, scar_distance)})\"/>"
 }
 
 fn draw_stem(place: Place, knot_count: Size, order: Size) -> Figure {

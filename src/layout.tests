@@ -6,8 +6,8 @@ fn pose_of(name: Str, subject: Plant) -> Pose {
 }
 
 test "a bud sits between its stem and its leaf, and a pair of leaves is mirrored" {
-  subject = one_date_plant("paired", "main 2: leaf A, leaf B, bud C")
-  point = Point { x: 0, y: 112 }
+  subject = one_date_plant("paired", "main 3: leaf A, leaf B, bud C")
+  point = Point { x: 0, y: 168 }
   expect pose_of("A", subject) == Pose { point, angle: -80.0 }
   expect pose_of("B", subject) == Pose { point, angle: 80.0 }
   expect pose_of("C", subject) == Pose { point, angle: -33.0 }

@@ -28,7 +28,7 @@ table Entry  | label: Str {
 
 fn sample(entry: Entry) -> Html {
   leaf = put_shape(:leaf, sideways)
-  scar = put_shape(:scar, sideways)
+  scar = drawing.draw_scar(sideways)
   middle = Pose { ..sideways, point: Point { x: 13, y: 0 } }
   match entry {
     :leaf => "<g class=\"leaf\">{leaf}</g>"

@@ -64,11 +64,16 @@ fn seat_stem(children: [Child], arrangement: Arrangement, outward: Side) -> List
 
 // Returns the sides that a joint's organs fill, in turn.
 fn sides_at(joint: Joint, group: [Child], arrangement: Arrangement, outward: Side) -> List<Side> {
-  if arrangement is :paired { return [:left, :right] }
   side = if joint % 2 == 1 { outward } else { outward.opposite() }
 
-  // Seed leaves come in a pair even on a plant whose other leaves alternate.
-  if group.count(child => child.is_leaf) > 1 { [side, side.opposite()] } else { [side] }
+  // Seed leaves come in a pair even on a plant whose other leaves alternate. Pairs start on each
+  // side in turn, or a plant with one shoot at each joint would have them all on one side.
+  if group.count(child => child.is_leaf) > 1 { return [side, side.opposite()] }
+
+  match arrangement {
+    :alternate => [side]
+    :paired => [outward, outward.opposite()]
+  }
 }
 
 // Leaves and other organs are counted apart, which puts the first bud in the first leaf's axil.

@@ -31,8 +31,14 @@ test "a side shoot's first leaf faces away from its parent" {
 
 test "paired leaves face each other, and so do seed leaves" {
   expect seated("paired", "main 1: leaf A, leaf B, bud a, stem b\nmain 2: leaf C, leaf D")
-    == "Aa(1)Bb C(2)D"
+    == "Aa(1)Bb D(2)C"
   expect seated("alternate", "main 1: leaf A, leaf B\nmain 2: leaf C") == "A(1)B (2)C"
+}
+
+test "on a paired plant, lone shoots change sides, but lone leaves don't seem to alternate" {
+  expect seated("paired", "main 1: leaf A, leaf B, stem s\nmain 2: leaf C, leaf D, stem t")
+    == "As(1)B D(2)Ct"
+  expect seated("paired", "main 1: leaf A\nmain 2: leaf B") == "A(1) B(2)"
 }
 
 test "a crowded joint takes more knots" {

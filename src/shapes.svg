@@ -30,6 +30,6 @@ text { font-family: Helvetica, Arial, sans-serif; font-size: 14px; fill: #33302a
 <path id="bud_glow" class="glow" d="M0-9C-2-11-1-14 0-15.5C1-14 2-11 0-9"/>
 <circle id="flower_glow" class="glow" cy="-19" r="6"/>
 <circle id="joint" r="2.6" stroke-width="1.1"/>
-<path id="scar" d="M-3.5-7.5L3.5-14.5M3.5-7.5L-3.5-14.5" fill="none" stroke="#b3401f" stroke-width="1.8" stroke-linecap="round"/>
+<path id="scar" d="M-3.5-3.5L3.5 3.5M3.5-3.5L-3.5 3.5" fill="none" stroke="#b3401f" stroke-width="1.8" stroke-linecap="round"/>
 <g id="gap"><path d="M-8 2.5L8-2.5" stroke="#fffdf7" stroke-width="6"/><path d="M-7 5.2L7 .8M-7-.8L7-5.2" stroke="#33302a" stroke-width="1.2"/></g>
 </defs>

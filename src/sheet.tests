@@ -70,12 +70,12 @@ test "names can't break the picture" {
 
 test "each date has a tally up to the plant's highest order" {
   svg = draw([plant_from("{four_weeks}\nT 1: stem U"), one_date_plant("paired", "main 1: bud B")])
-  expect panels_of(svg).map(panel => panel.texts.join(", ")) == [
-    "2027-03-01, order 1, 1, order 2, 0",
-    "2027-03-08, order 1, 2, order 2, 0",
-    "2027-03-15, order 1, 1, order 2, 0",
-    "2027-03-22, order 1, 1, order 2, 1",
-    "2027-03-01, no side branches",
+  expect panels_of(svg).map(panel => panel.texts.join(" ")) == [
+    "2027-03-01 order 1: 1 order 2: 0",
+    "2027-03-08 order 1: 2 order 2: 0",
+    "2027-03-15 order 1: 1 order 2: 0",
+    "2027-03-22 order 1: 1 order 2: 1",
+    "2027-03-01 no side branches",
   ]
 }
 

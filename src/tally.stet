@@ -51,7 +51,7 @@ pub fn Tallies.draw(self, stage: Size, full: Size, center: Int, top: Int) -> Htm
     y = top + index * line_height
     bar = (count * longest_bar).ceil_div(full)
     lines.push("""
-      <text text-anchor="end" x="{center - 18}" y="{y + 14}">order {order}</text>
+      <text text-anchor="end" x="{center - 18}" y="{y + 14}">order {order}:</text>
       <rect class="{drawing.order_class(order)}" fill="currentColor" x="{center - 12}" y="{y + 4}" width="{bar}" height="11"/>
       <text x="{center - 7 + bar}" y="{y + 14}">{count}</text>
 
