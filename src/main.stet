@@ -9,19 +9,33 @@ import ./sheet
 // Draws each plant in the notes as a row of growth stages, in one SVG picture.
 data Options {
   files: List<cli.File>,  // the notes, which are read from standard input if there's no file
+  out: cli.File?,         // save the picture in this file, and print nothing
 }
 
-Options is cli.Cli { files as "FILE" }
+Options is cli.Cli { files as "FILE", out as "-o --out SVG" }
 
-fn read_plants(files: [cli.File]) -> List<Plant> {
+// Saving the picture would destroy some of the notes.
+data OutIsInput {}
+
+fn read_plants(options: Options) -> List<Plant> {
   var all = Notes {}
-  if files.is_empty() { all.read("stdin", decode("stdin", io.read_stdin())) }
-  for file in files {
+  if options.files.is_empty() { all.read("stdin", decode("stdin", read_stdin(options.out))) }
+  for file in options.files {
+    if options.out is some(out) and io.is_same_file(file.path(), out.path()) { fail OutIsInput {} }
     name = "{file.text()}"
     all.read(name, decode(name, io.reader(file.path()).read_all()))
   }
 
   all.records.values().map(record => history.combine(record))
+}
+
+fn read_stdin(out: cli.File?) -> List<u8> {
+  file = io.open_stdin() else return io.read_stdin()
+  if out is some(named) and io.stat(named.path()) is some(stat) and stat.is_same_file(file.stat()) {
+    fail OutIsInput {}
+  }
+
+  file.read_all()
 }
 
 fn decode(file: Str, bytes: [u8]) -> Text {
@@ -38,14 +52,18 @@ fn report(exit_code: u8, message: Str) -> u8 {
 
 fn main() -> u8 {
   options = cli.read<Options>("schematics") catch e { return cli.report(e) }
-  plants = read_plants(options.files) catch e {
+  plants = read_plants(options) catch e {
     return match e {
       Mistake(mistake) => report(1, "{mistake.source}: {mistake.message}")
+      OutIsInput(_) => report(2, "--out names one of the notes' files")
       io.Error(error) => report(2, "{error}")
     }
   }
 
   if plants.is_empty() { return report(1, "the notes have no plants") }
-  io.write_stdout(sheet.draw(plants)) catch e { return report(3, "the picture was lost: {e}") }
+  io.save_or_print(options.out?.path(), add => add(sheet.draw(plants))) catch e {
+    return report(3, "the picture couldn't be written: {e}")
+  }
+
   0
 }

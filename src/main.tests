@@ -1,5 +1,5 @@
 // These tests run the real main on a simulated machine.
-import server/scenarios { CommandResult, run_command }
+import server/scenarios { CommandResult, check_all_or_nothing, read_file, run_command, write_file }
 
 const week_1 = "plant A\nleaves alternate\ndate 2027-03-01\nsoil: stem main\nmain 1: bud B1\n"
 const week_2 = "plant A\ndate 2027-03-08\nsoil: stem main\nmain 1: stem B1\nB1 1: leaf L1\n"
@@ -27,5 +27,34 @@ test "bad notes exit with 1, and a file that can't be read with 2" with scenario
     expect run_command("", input: concat(["plant A\n", [0xff]]))
       == refusal(1, "stdin:2: this isn't UTF-8")
     expect run_command("week1 week3") == refusal(2, "\"week3\": no such file or folder")
+  })
+}
+
+test "--out saves what would have been printed" with scenarios {
+  with_tool(() => {
+    expect run_command("week1 -o a.svg") == CommandResult {}
+    expect read_file("a.svg") == run_command("week1").stdout
+    expect run_command("week1 -o nowhere/a.svg").exit_code == 3
+  })
+}
+
+test "the notes are never overwritten, and bad notes leave an earlier picture alone"
+    with scenarios {
+  with_tool(() => {
+    expect run_command("week1 week2 -o ./week2")
+      == refusal(2, "--out names one of the notes' files")
+    expect read_file("week2") == week_2
+
+    write_file("a.svg", "earlier")
+    expect run_command("week1 week1 -o a.svg")
+      == refusal(1, "week1:4: main is already listed for 2027-03-01, at week1:4")
+    expect read_file("a.svg") == "earlier"
+  })
+}
+
+test "whatever fails, the saved picture is the old one or the new one" with scenarios {
+  with_tool(() => {
+    write_file("a.svg", "earlier")
+    check_all_or_nothing("week1 week2 -o a.svg")
   })
 }

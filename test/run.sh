@@ -22,6 +22,14 @@ printf 'plant Pea\nleaves alternate\ndate 2027-03-01\nsoil: stem main\n' > notes
 expect_exit 0 "$PROGRAM" notes
 expect_text out Pea
 
+mv out printed
+expect_exit 0 "$PROGRAM" -o saved.svg < notes
+cmp printed saved.svg
+cat notes | "$PROGRAM" | cmp - saved.svg
+
+expect_exit 2 "$PROGRAM" -o notes < notes
+expect_text notes 'plant Pea'
+
 expect_exit 2 "$PROGRAM" missing
 expect_text err 'no such file or folder'
 
