@@ -1,4 +1,5 @@
 import ./helpers { one_date_plant, plant_from }
+import ./model { date_count }
 import ./viewer { Panel, panels_of }
 
 const four_weeks = """
@@ -84,4 +85,56 @@ test "the picture has a key, and numbers each of the main stem's joints once" {
   expect [">flowering<", ">unobserved<", ">alternate leaves<", ">1<", ">2<", ">40<", ">3<"].map(
     text => svg.count(text)
   ) == [1, 1, 1, 1, 1, 1, 0]
+}
+
+type OrganCount = Int where 1 <= it <= 30
+
+test "every mark and tally matches a model of the spec" (seed: u32, organ_count: OrganCount) {
+  made_up = model.make_up(seed, organ_count)
+  panels = panels_of(draw([plant_from(made_up.notes(seed))]))
+  expect panels.size == date_count
+  for date, panel in panels {
+    expected = List.filled_by(organ_count, at => made_up.mark(at, date))
+    expect List.filled_by(organ_count, at => panel.organ("o{at}")?.class) == expected
+    expect panel.organs.size == expected.count(mark => mark is not none)
+    expect panel.glow_count == panel.organs.count(organ => organ.class.ends_with(" new"))
+    expect panel.texts == ["2027-03-0{date + 1}"] + made_up.tally(date)
+  }
+}
+
+// Returns a stem's line without the tip, which moves on as the stem grows.
+fn internodes(stem: viewer.Drawn) -> Str { stem.path.cut('L').0 }
+
+test "no organ moves or turns from date to date" (seed: u32, organ_count: OrganCount) {
+  panels = panels_of(draw([plant_from(model.make_up(seed, organ_count).notes(seed))]))
+  for date in 1..date_count {
+    for before in panels[date - 1].organs {
+      after = panels[date].organ(before.name()) else continue
+      if after.base() is none { continue }
+      expect after.base() == before.base()
+      if after.path.is_empty() {
+        expect after.transforms[0] == before.transforms[0]
+      } else {
+        expect after.path.starts_with(internodes(before))
+      }
+    }
+  }
+}
+
+test "organs are on their own stems, in the recorded order" (seed: u32, organ_count: OrganCount) {
+  made_up = model.make_up(seed, organ_count)
+  for panel in panels_of(draw([plant_from(made_up.notes(seed))])) {
+    bases = List.filled_by(organ_count, at => panel.organ("o{at}")?.base())
+    for at, organ in made_up.organs {
+      parent = organ.parent else continue
+      (x, y) = bases[at] else continue
+      stem = panel.organ("o{parent}") else panic("an organ's stem isn't drawn")
+      expect stem.path.contains(" {x} {y}C") or stem.path.contains(" {x} {y}L")
+
+      for other_at, other in made_up.organs {
+        (_, other_y) = bases[other_at] else continue
+        if other.parent == parent and other.joint > organ.joint { expect other_y < y }
+      }
+    }
+  }
 }

@@ -61,3 +61,16 @@ fn Panel.add(edit self, tag: html.Tag, is_in_organ: Bool) {
     organ.transforms.push(tag.get("transform") else panic("a shape has a place"))
   }
 }
+
+// Returns the numbers in a path or a transform.
+pub fn numbers_in(text: Str) -> List<F64> {
+  separators = ascii_set_where(c => c is not '0'..='9' | '.' | '-')
+  text.split_in(separators).filter_map(word => word.to_float())
+}
+
+// Returns where an organ that isn't just a scar meets its stem, with y going down.
+pub fn Drawn.base(self) -> (F64, F64)? {
+  if @shapes == ["scar"] { return none }
+  numbers = numbers_in(if @path.is_empty() { @transforms[0] } else { @path })
+  (numbers[0], numbers[1])
+}
