@@ -9,8 +9,10 @@ import ./plant { Organ, Plant }
 // joints.
 pub const organ_reach = 27
 
-// A curve keeps to its knot's heading for no more than this, so it stays near the straight line.
-const max_handle = 22.0
+// How far above or below its end a curve's control point is. Two stems lean toward each other by
+// at most 2.8 times this, which has to be under canopy.spacing. Then the control points are in the
+// same order as the joints, and so the curves don't cross.
+const handle_rise = 18.0
 
 // How far a stem goes on past its last joint.
 const tip_length = 13.0
@@ -126,10 +128,10 @@ fn draw_stem(place: Place, knot_count: Size, order: Size) -> Figure {
 }
 
 fn curve(from: Pose, to: Pose) -> Text {
-  length = F64(to.point.x - from.point.x).hypot(F64(to.point.y - from.point.y))
-  handle = min(length / 3.0, max_handle)
-  "C{ahead(from, handle)} {ahead(to, -handle)} {ahead(to, 0.0)}"
+  "C{ahead(from, handle(from))} {ahead(to, -handle(to))} {ahead(to, 0.0)}"
 }
+
+fn handle(pose: Pose) -> F64 { handle_rise / pose.angle.to_radians().cos() }
 
 // Returns the coordinates of a point along a pose's direction. In SVG, y goes down.
 fn ahead(pose: Pose, distance: F64) -> Text {

@@ -26,7 +26,7 @@ pub fn place_organs(plant: Plant) -> List<Place> {
   knots = seating.seat_organs(plant)
   paths = trace_stems(knots)
   var poses = List.filled(knots.size, Pose { point: Point { x: 0, y: 0 }, angle: 0.0 })
-  bends = paths.map(path => bends_along(path))
+  bends = List.filled_by(knots.size, stem => bends_along(stem, knots, paths))
   for stem, stem_knots in knots {
     for step, knot in stem_knots {
       bend = bends[stem][step]
@@ -66,13 +66,17 @@ pub fn midway(from: Point, to: Point) -> Pose {
   Pose { point: Point { x: (from.x + to.x) / 2, y: (from.y + to.y) / 2 }, angle: bearing(from, to) }
 }
 
-// At each knot, a stem heads halfway between the internode below it and the one above.
-fn bends_along(path: [Point]) -> List<Pose> {
+// At each knot, a stem heads halfway between the internode below it and the one above. At a fork it
+// heads straight up the one above, or it could swing across a shoot that leaves close beside it.
+fn bends_along(stem: Size, knots: [List<Knot>], paths: [List<Point>]) -> List<Pose> {
+  path = paths[stem]
   var bends = List<Pose>()
-  for at in 1..path.size {
-    arriving = bearing(path[at - 1], path[at])
-    leaving = if path.get(at + 1) is some(next) { bearing(path[at], next) } else { arriving }
-    bends.push(Pose { point: path[at], angle: (arriving + leaving) / 2.0 })
+  for step, knot in knots[stem] {
+    point = path[step + 1]
+    arriving = bearing(path[step], point)
+    leaving = if path.get(step + 2) is some(next) { bearing(point, next) } else { arriving }
+    is_fork = knot.seats.any(seat => not knots[seat.organ].is_empty())
+    bends.push(Pose { point, angle: if is_fork { leaving } else { (arriving + leaving) / 2.0 } })
   }
 
   bends

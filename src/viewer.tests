@@ -1,5 +1,6 @@
 // Reads a finished picture back, so that tests judge what a person would be shown.
 import html
+import vectors { Vec2, vec2 }
 
 pub data Drawn {
   title: Text = "",
@@ -73,4 +74,24 @@ pub fn Drawn.base(self) -> (F64, F64)? {
   if @shapes == ["scar"] { return none }
   numbers = numbers_in(if @path.is_empty() { @transforms[0] } else { @path })
   (numbers[0], numbers[1])
+}
+
+pub type Spot = Vec2<F64>
+
+// Returns each of a stem's internodes as points along its curve, from the bottom up.
+pub fn Drawn.internodes(self) -> List<List<Spot>> {
+  spots = numbers_in(@path.cut('L').0).chunks(2).map(pair => vec2(pair[0], pair[1]))
+  var curves = List<List<Spot>>()
+  for at in 3..spots.size by 3 {
+    curves.push(List.filled_by(25, step => {
+      t = F64(step) / 24.0
+      middle = spots[at - 2].mix(spots[at - 1], t)
+      spots[at - 3]
+        .mix(spots[at - 2], t)
+        .mix(middle, t)
+        .mix(middle.mix(spots[at - 1].mix(spots[at], t), t), t)
+    }))
+  }
+
+  curves
 }
