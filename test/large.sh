@@ -1,0 +1,49 @@
+#!/bin/sh
+# Runs the built program, $PROGRAM, on notes far larger than a greenhouse would keep.
+set -eu
+
+expect_count() {
+  count=$(grep -cF -- "$2" "$1" || true)
+  [ "$count" = "$3" ] || { echo "expected '$2' $3 times in $1, but got $count"; exit 1; }
+}
+
+# 100 plants on 24 dates, each gaining a leaf and a leafy shoot every time.
+awk 'BEGIN {
+  for (plant = 1; plant <= 100; plant++) {
+    print "plant P" plant "\nleaves alternate"
+    for (day = 1; day <= 24; day++) {
+      printf "date 2027-03-%02d\nsoil: stem main\n", day
+      for (j = 1; j <= day; j++) {
+        print "main " j ": leaf L" j ", stem S" j
+        for (k = 1; k <= day - j && k <= 5; k++) print "S" j " " k ": leaf L" j "-" k
+      }
+    }
+  }
+}' > season
+"$PROGRAM" season -o season.svg
+expect_count season.svg 'class="stage"' 2400
+expect_count season.svg 'class="stem new"' 2300
+
+# Each of 20,000 stems grows from the one before.
+awk 'BEGIN {
+  print "plant Deep\nleaves alternate\ndate 2027-03-01\nsoil: stem S0"
+  for (n = 1; n <= 20000; n++) print "S" (n - 1) " 2: stem S" n
+}' > deep
+"$PROGRAM" deep -o deep.svg
+expect_count deep.svg 'S20000: order 20000 stem' 1
+
+# 32,767 stems, each of which forks in two.
+awk 'BEGIN {
+  print "plant Wide\nleaves paired\ndate 2027-03-01\nsoil: stem S1"
+  for (n = 1; n < 16384; n++) print "S" n " 1: stem S" 2 * n ", stem S" 2 * n + 1
+}' > wide
+"$PROGRAM" wide -o wide.svg
+expect_count wide.svg 'order 14 stem' 16384
+
+# 20,000 organs at one joint.
+awk 'BEGIN {
+  print "plant Crowded\nleaves paired\ndate 2027-03-01\nsoil: stem main"
+  for (n = 1; n <= 20000; n++) print "main 9223372036854775807: flower F" n
+}' > crowded
+"$PROGRAM" crowded -o crowded.svg
+expect_count crowded.svg ': flower on main' 20000
