@@ -48,6 +48,19 @@ spec fn stems_are_known_from(organs: [Organ], stage_count: Size, first: Int) -> 
   }
 }
 
+// Every organ is kept at its joint, and all that changes is that a missing one may become implied.
+spec fn keeps_the_lists(before: [Organ], after: [Organ]) -> Bool {
+  after.size == before.size and every at, organ in before {
+    after[at].name == organ.name
+      and after[at].base == organ.base
+      and after[at].timeline.stages.size == organ.timeline.stages.size
+      and every stage, evidence in organ.timeline.stages {
+        after[at].timeline.stages[stage] == evidence
+          or (evidence is :missing and after[at].timeline.stages[stage] is :implied)
+      }
+  }
+}
+
 pub fn Plant.new(
   take name: Text,
   arrangement: Arrangement,
@@ -55,6 +68,8 @@ pub fn Plant.new(
   take organs: List<Organ>,
 ) -> Plant {
   require is_tree(organs, dates.size)
+
+  claim keeps_the_lists(old organs, result.organs)
 
   imply_stems(edit organs, dates.size)
   Plant { name, arrangement, dates, orders: branch_orders(organs, dates.size), organs }
@@ -67,10 +82,12 @@ fn imply_stems(edit organs: List<Organ>, stage_count: Size) {
 
   claim is_tree(organs, stage_count)
   claim stems_are_known_from(organs, stage_count, 0)
+  claim keeps_the_lists(old organs, organs)
 
   for at in reverse 0..organs.size {
     invariant is_tree(organs, stage_count)
     invariant stems_are_known_from(organs, stage_count, at)
+    invariant keeps_the_lists(old organs, organs)
 
     base = organs[at].base else continue
     organs[base.stem].timeline = organs[base.stem].timeline.implied_by(organs[at].timeline)

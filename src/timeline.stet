@@ -37,6 +37,14 @@ pub fn Timeline.status(self, stage: Size) -> Status {
 pub fn Timeline.kind(self, stage: Size) -> Kind? {
   require stage < @stages.size
 
+  claim (result is none) == not @is_known_in(0, stage + 1)
+  claim every at in 0..stage + 1 {
+    if not @is_known_in(at + 1, stage + 1) {
+      (if @stages[at] is :listed(kind) { result == kind })
+        and (if @stages[at] is :implied { result == :stem })
+    }
+  }
+
   match try @stages[..stage + 1].last_where(evidence => evidence is not :missing) {
     :listed(kind) => kind
     :implied => :stem
