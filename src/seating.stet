@@ -46,20 +46,55 @@ pub fn seat_organs(plant: Plant) -> List<List<Knot>> {
   knots
 }
 
+// Every seat in these knots belongs to a child that was recorded at that knot's joint.
+spec fn seats_match(knots: [Knot], children: [Child]) -> Bool {
+  every knot in knots {
+    every seat in knot.seats {
+      any child in children { child.organ == seat.organ and child.joint == knot.joint }
+    }
+  }
+}
+
+spec fn is_rising(knots: [Knot]) -> Bool {
+  every upper in 0..knots.size {
+    every lower in 0..upper { knots[lower].joint <= knots[upper].joint }
+  }
+}
+
 // `outward` is the side that faces away from the stem's parent.
 fn seat_stem(children: [Child], arrangement: Arrangement, outward: Side) -> List<Knot> {
-  var knots = List<Knot>(), reached = 0
-  for group in children.sorted_by(child => child.joint).chunks_by(child => child.joint) {
-    joint = group[0].joint
-    if joint - reached - 1 <= max_bare_joints {
-      for bare in reached + 1..joint { knots.push(Knot { joint: bare }) }
-    }
+  claim is_rising(result) and seats_match(result, children)
 
+  sorted = children.sorted_by(child => child.joint)
+  var knots = List<Knot>(), reached = 0, start: Size = 0
+  while start < sorted.size {
+    invariant is_rising(knots) and seats_match(knots, children)
+    invariant every knot in knots { knot.joint <= reached }
+    invariant every at in start..sorted.size { reached <= sorted[at].joint }
+
+    joint = sorted[start].joint
+    size = sorted[start..].find_where(child => child.joint != joint) else (sorted.size - start)
+    group = sorted[start..start + size]
+    knots.append(bare_knots(reached, joint))
     knots.append(seat_joint(group, joint, sides_at(joint, group, arrangement, outward)))
     reached = joint
+    start += size
   }
 
   if knots.is_empty() { [Knot { joint: 1 }] } else { knots }
+}
+
+// Returns a knot for each joint between these two, unless there are too many.
+fn bare_knots(lower: Int, upper: Joint) -> List<Knot> {
+  require lower >= 0
+
+  claim is_rising(result)
+  claim every knot in result { lower < knot.joint < upper and knot.seats.is_empty() }
+
+  var knots = List<Knot>()
+  if upper - lower - 1 > max_bare_joints { return knots }
+  for joint in lower + 1..upper { knots.push(Knot { joint }) }
+  knots
 }
 
 // Returns the sides that a joint's organs fill, in turn.
@@ -78,6 +113,11 @@ fn sides_at(joint: Joint, group: [Child], arrangement: Arrangement, outward: Sid
 
 // Leaves and other organs are counted apart, which puts the first bud in the first leaf's axil.
 fn seat_joint(group: [Child], joint: Joint, sides: [Side]) -> List<Knot> {
+  proved require every child in group { child.joint == joint }
+
+  claim every knot in result { knot.joint == joint }
+  claim seats_match(result, group)
+
   var knots = List<Knot>(), leaves = 0, others = 0
   for child in group {
     edit rank = if child.is_leaf { leaves } else { others }
