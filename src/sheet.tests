@@ -138,3 +138,28 @@ test "organs are on their own stems, in the recorded order" (seed: u32, organ_co
     }
   }
 }
+
+test "stages go across and plants go down, apart and inside the picture" (
+  seed: u32,
+  first_count: OrganCount,
+  second_count: OrganCount,
+) {
+  svg = draw(
+    [first_count, second_count].map(count => plant_from(model.make_up(seed, count).notes(seed)))
+  )
+  [width, height, ..] = viewer.numbers_in(svg.cut_text("width=").1 else "") else panic("no size")
+  panels = panels_of(svg)
+  reach = F64(organ_reach)
+  var right_edge = 0.0
+  for at, panel in panels {
+    left_edge = if at % date_count == 0 { 0.0 } else { right_edge }
+    top_edge = if at < date_count { 0.0 } else { panels[0].foot.y }
+    right_edge = panel.foot.x
+    for curve in panel.organs.flat_map(organ => organ.internodes()) {
+      joint = panel.foot + curve[curve.size - 1]
+      expect left_edge + reach <= joint.x <= width - reach
+      expect top_edge + reach <= joint.y <= height - reach
+      right_edge = max(right_edge, joint.x + reach)
+    }
+  }
+}

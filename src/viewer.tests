@@ -12,20 +12,21 @@ pub data Drawn {
 
 pub fn Drawn.name(self) -> Str { @title.cut(':').0 }
 
-pub data Panel { organs: List<Drawn> = [], texts: List<Text> = [], glow_count: Int = 0 }
+pub data Panel { organs: List<Drawn> = [], texts: List<Text> = [], glow_count: Int = 0, foot: Spot }
 
 pub fn Panel.organ(self, name: Str) -> Drawn? { @organs.first_where(organ => organ.name() == name) }
 
 // Returns the panels of all of the plants, in order.
 pub fn panels_of(svg: Str) -> List<Panel> {
-  var panels = List<Panel>(), open = List<Text>(), element = ""
+  var panels = List<Panel>(), open = List<Text>(), element = "", band = vec2(0.0, 0.0)
   for token in html.tokens(svg) {
     match token {
       :start(tag) => {
         element = tag.name
         class = tag.get("class") else ""
         if element == "g" { open.push(class) }
-        if class == "stage" { panels.push(Panel {}) }
+        if element == "g" and open.size == 1 { band = shift(tag) }
+        if class == "stage" { panels.push(Panel { foot: band + shift(tag) }) }
         if open.has("stage") {
           panels[panels.size - 1].add(tag, open.any(each => is_organ(each)))
         }
@@ -44,6 +45,11 @@ pub fn panels_of(svg: Str) -> List<Panel> {
   }
 
   panels
+}
+
+fn shift(tag: html.Tag) -> Spot {
+  numbers = numbers_in(tag.get("transform") else "translate(0 0)")
+  vec2(numbers[0], numbers[1])
 }
 
 fn is_organ(class: Str) -> Bool { class.cut(' ').0 is "stem" | "leaf" | "bud" | "flower" }
