@@ -15,3 +15,16 @@
 4. A side branch's order is exactly one more than its parent's, and the tally counts each standing branch once.
 5. Shoots never cross, and no organ covers one at another joint.
 6. Notes that contradict each other are refused with the line at fault. No organ is dropped or moved to make them fit.
+
+## Other rules
+- Places are the same across the dates of one picture. Adding a later list may move things in the next picture.
+- Each plant has its own dates. A date with nothing under it means that nothing was seen.
+- Two lists for the same plant and date are joined, and an organ that's in both is refused.
+- Only a bud changes its kind, and never into a leaf. A flower that drops is shed.
+- The notes don't say which side an organ is on. Alternate leaves change sides with each joint number, and a shoot's first leaf faces away from its parent.
+- Two leaves at one joint face each other even on an alternate plant, as seed leaves do.
+- At a joint, the first bud, flower or shoot to be seen sits above the first leaf, and so on. A joint with more than fits is drawn as a thick stretch of stem.
+- Up to five bare joints in a row are drawn. A longer run is shown as a break in the stem.
+- A shed branch fades with all that it bore, and from the next date leaves just one cross.
+- An organ can't be called `plant`, `leaves` or `date`, begin with `#`, or have a colon or a comma in its name.
+- Only the first mistake is reported, and then no picture is written. `--out` never replaces a file of notes.
