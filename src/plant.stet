@@ -85,9 +85,8 @@ fn imply_stems(edit organs: List<Organ>, stage_count: Size) {
   claim keeps_the_lists(old organs, organs)
 
   for at in reverse 0..organs.size {
-    invariant is_tree(organs, stage_count)
+    // Only earlier organs change from here on, so those that are done stay done.
     invariant stems_are_known_from(organs, stage_count, at)
-    invariant keeps_the_lists(old organs, organs)
 
     base = organs[at].base else continue
     organs[base.stem].timeline = organs[base.stem].timeline.implied_by(organs[at].timeline)

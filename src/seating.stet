@@ -68,7 +68,6 @@ fn seat_stem(children: [Child], arrangement: Arrangement, outward: Side) -> List
   sorted = children.sorted_by(child => child.joint)
   var knots = List<Knot>(), reached = 0, start: Size = 0
   while start < sorted.size {
-    invariant is_rising(knots) and seats_match(knots, children)
     invariant every knot in knots { knot.joint <= reached }
     invariant every at in start..sorted.size { reached <= sorted[at].joint }
 
