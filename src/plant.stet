@@ -111,18 +111,22 @@ pub proof fn nothing_floats(plant: Plant, organ: Size, stage: Size) {
   require organ < plant.organs.size, stage < plant.dates.size
 
   claim if plant.organs[organ].base is some(base)
-      and plant.organs[organ].timeline.status(stage).is_standing() {
-    plant.organs[base.stem].timeline.status(stage).is_standing()
+      and plant.organs[organ].timeline.status(stage) is :seen | :unobserved {
+    plant.organs[base.stem].timeline.status(stage) is :seen | :unobserved
   }
 }
 
-pub fn Organ.is_standing_stem(self, stage: Size) -> Bool {
+fn Organ.is_standing_stem(self, stage: Size) -> Bool {
   @timeline.status(stage).is_standing() and @timeline.kind(stage) == :stem
 }
 
 // Counts the standing stems of one order among the first few organs.
 spec fn Plant.stems_among(self, few: Int, order: Int, stage: Size) -> Int {
-  range_list(0, few).count(at => @orders[at] == order and @organs[at].is_standing_stem(stage))
+  range_list(0, few).count(
+    at => @orders[at] == order
+      and @organs[at].timeline.status(stage) is :seen | :unobserved
+      and @organs[at].timeline.kind(stage) == :stem
+  )
 }
 
 // Returns how many stems of each order are standing, up to the highest order of any organ.
