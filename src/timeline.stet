@@ -57,13 +57,38 @@ pub fn Timeline.kind(self, stage: Size) -> Kind? {
 pub fn Timeline.is_new(self, stage: Size) -> Bool {
   require stage < @stages.size
 
+  claim if result { stage > 0 and @stages[stage] is :listed(_) }
+  claim if stage > 0 and @stages[stage] is :listed(_) and not @is_known_in(0, stage) { result }
+
+  // One that was known before is new exactly when its kind has changed since, whatever the gap.
+  claim every last in 0..stage {
+    if @stages[stage] is :listed(kind) and not @is_known_in(last + 1, stage) {
+      (if @stages[last] is :listed(earlier) { result == (kind != earlier) })
+        and (if @stages[last] is :implied { result == (kind is not :stem) })
+    }
+  }
+
   stage > 0 and @stages[stage] is :listed(kind) and @kind(stage - 1) != kind
 }
 
 pub fn Timeline.is_newly_shed(self, stage: Size) -> Bool {
   require stage < @stages.size
 
+  claim result == (@is_known_in(stage - 1, stage) and not @is_known_in(stage, @stages.size))
+
   stage > 0 and @status(stage) is :shed and @status(stage - 1) is not :shed
+}
+
+// No organ vanishes without fading first, and none fades twice.
+pub proof fn fades_once(organ: Timeline, stage: Size) {
+  require stage < organ.stages.size
+
+  claim (organ.status(stage) is :shed) == any at in 0..stage + 1 { organ.is_newly_shed(at) }
+  claim every at in 0..stage { not (organ.is_newly_shed(at) and organ.is_newly_shed(stage)) }
+
+  if organ.stages.find_last_where(evidence => evidence is not :missing) is some(last) {
+    prove if organ.status(stage) is :shed { last < stage and organ.is_newly_shed(last + 1) }
+  }
 }
 
 // Returns a stem's timeline, with what follows from that of an organ that grows on it.
