@@ -121,7 +121,7 @@ fn Organ.is_standing_stem(self, stage: Size) -> Bool {
 }
 
 // Counts the standing stems of one order among the first few organs.
-spec fn Plant.stems_among(self, few: Int, order: Int, stage: Size) -> Int {
+pub spec fn Plant.stems_among(self, few: Int, order: Int, stage: Size) -> Int {
   range_list(0, few).count(
     at => @orders[at] == order
       and @organs[at].timeline.status(stage) is :seen | :unobserved
@@ -135,6 +135,11 @@ pub fn Plant.tally(self, stage: Size) -> List<Size> {
 
   claim every order in @orders { order < result.size }
   claim every order, count in result { count == @stems_among(@organs.size, order, stage) }
+  claim every at, organ in @organs {
+    if organ.timeline.status(stage) is :seen | :unobserved and organ.timeline.kind(stage) == :stem {
+      result[@orders[at]] > 0
+    }
+  }
 
   highest = @orders.max() else panic("a plant has a main stem")
   var counts = List<Size>.filled(highest + 1, 0)

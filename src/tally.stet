@@ -14,9 +14,36 @@ const least_full_bar = 10
 pub data Tallies { stages: List<List<Size>>, order_count: Size }
 
 pub fn of(plant: Plant) -> Tallies {
+  claim result.stages.size == plant.dates.size
+  claim every stage, counts in result.stages {
+    counts.size == result.order_count and every index, count in counts {
+      count == plant.stems_among(plant.organs.size, index + 1, stage)
+    }
+  }
+
+  // No standing branch is cut off the chart, and its last line isn't always 0.
+  claim every stage in 0..plant.dates.size {
+    every at, organ in plant.organs {
+      if organ.timeline.status(stage) is :seen | :unobserved
+          and organ.timeline.kind(stage) == :stem {
+        plant.orders[at] <= result.order_count
+      }
+    }
+  }
+
+  claim result.order_count == 0
+    or any counts in result.stages { counts[result.order_count - 1] > 0 }
+
   all = List.filled_by(plant.dates.size, stage => plant.tally(stage))
   var order_count: Size = 0
-  for counts in all {
+  for stage, counts in all {
+    invariant every done in all[..stage] {
+      every order, count in done { order <= order_count or count == 0 }
+    }
+
+    invariant order_count == 0
+      or any done in all { order_count < done.size and done[order_count] > 0 }
+
     if counts.find_last_where(count => count > 0) is some(order) {
       order_count = max(order_count, order)
     }
@@ -27,6 +54,13 @@ pub fn of(plant: Plant) -> Tallies {
 
 // Returns the count that fills a bar, so that bars can be compared across these plants.
 pub fn full_bar(all: [Tallies]) -> Size {
+  // No bar outgrows its chart.
+  claim result > 0 and every tallies in all {
+    every counts in tallies.stages {
+      every count in counts { count <= result }
+    }
+  }
+
   var most: Size = least_full_bar
   for tallies in all {
     for counts in tallies.stages {
