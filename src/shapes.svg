@@ -25,10 +25,10 @@ text { font-family: Helvetica, Arial, sans-serif; font-size: 14px; fill: #33302a
 <defs>
 <path id="leaf" d="M0 0V-6C-7-10-5.5-20 0-26C5.5-20 7-10 0-6V-19"/>
 <path id="bud" d="M0 0V-7C-4.5-9-3-15 0-18C3-15 4.5-9 0-7"/>
-<g id="flower"><path d="M0 0V-15" stroke-width="1.4"/><path d="M-2.4-22.2A3 3 0 1 1 2.4-22.2A3 3 0 1 1 3.8-17.8A3 3 0 1 1 0-15A3 3 0 1 1-3.8-17.8A3 3 0 1 1-2.4-22.2Z"/><circle cy="-19" r="1.9" fill="#ffffff" stroke="none"/></g>
-<path id="leaf_glow" class="glow" d="M0-9C-5-12-4-19 0-23C4-19 5-12 0-9"/>
+<g id="flower"><path d="M0 0V-14" stroke-width="1.4"/><path d="M-2.4-21.2A3 3 0 1 1 2.4-21.2A3 3 0 1 1 3.8-16.8A3 3 0 1 1 0-14A3 3 0 1 1-3.8-16.8A3 3 0 1 1-2.4-21.2Z"/><circle cy="-18" r="1.9" fill="#ffffff" stroke="none"/></g>
+<path id="leaf_glow" class="glow" d="M0-9C-5-12-4-19 0-22.5C4-19 5-12 0-9"/>
 <path id="bud_glow" class="glow" d="M0-9C-2-11-1-14 0-15.5C1-14 2-11 0-9"/>
-<circle id="flower_glow" class="glow" cy="-19" r="6"/>
+<circle id="flower_glow" class="glow" cy="-17" r="5.5"/>
 <circle id="joint" r="2.6" stroke-width="1.1"/>
 <path id="scar" d="M-3.5-3.5L3.5 3.5M3.5-3.5L-3.5 3.5" fill="none" stroke="#b3401f" stroke-width="1.8" stroke-linecap="round"/>
 <g id="gap"><path d="M-8 2.5L8-2.5" stroke="#fffdf7" stroke-width="6"/><path d="M-7 5.2L7 .8M-7-.8L7-5.2" stroke="#33302a" stroke-width="1.2"/></g>

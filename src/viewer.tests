@@ -88,16 +88,16 @@ pub type Spot = Vec2<F64>
 pub fn Drawn.internodes(self) -> List<List<Spot>> {
   spots = numbers_in(@path.cut('L').0).chunks(2).map(pair => vec2(pair[0], pair[1]))
   var curves = List<List<Spot>>()
-  for at in 3..spots.size by 3 {
-    curves.push(List.filled_by(25, step => {
-      t = F64(step) / 24.0
-      middle = spots[at - 2].mix(spots[at - 1], t)
-      spots[at - 3]
-        .mix(spots[at - 2], t)
-        .mix(middle, t)
-        .mix(middle.mix(spots[at - 1].mix(spots[at], t), t), t)
-    }))
-  }
-
+  for at in 3..spots.size by 3 { curves.push(along_curve(spots[at - 3..at + 1], 24)) }
   curves
+}
+
+// Returns points along a cubic curve, with both of its ends.
+pub fn along_curve(controls: [Spot], steps: Size) -> List<Spot> {
+  [start, first, second, end] = controls else panic("a curve has four control points")
+  List.filled_by(steps + 1, step => {
+    t = F64(step) / F64(steps)
+    middle = first.mix(second, t)
+    start.mix(first, t).mix(middle, t).mix(middle.mix(second.mix(end, t), t), t)
+  })
 }
