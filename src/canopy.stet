@@ -16,10 +16,10 @@ pub spec fn is_spread(xs: [Int]) -> Bool {
   }
 }
 
-// No internode leans more than 7 across for 5 up, or it would graze the organs beside its ends.
+// No internode leans more than 45 degrees, or its curve would graze the organs beside its ends.
 spec fn is_upright(row: Row, level: Level, lower: Level) -> Bool {
   level.y - lower.y >= spacing and every at, node in row.nodes {
-    5 * (level.xs[at] - lower.xs[node.below]).abs() <= 7 * (level.y - lower.y)
+    (level.xs[at] - lower.xs[node.below]).abs() <= level.y - lower.y
   }
 }
 
@@ -51,15 +51,18 @@ pub fn arrange(stack: [Row]) -> List<Level> {
 // Returns how far a row has to be above the one below it.
 fn rise(nodes: [Node], xs: [Int], lower_xs: [Int]) -> Int {
   claim result >= spacing
-  claim every at, node in nodes { 5 * (xs[at] - lower_xs[node.below]).abs() <= 7 * result }
+  claim every at, node in nodes { (xs[at] - lower_xs[node.below]).abs() <= result }
 
   var height = spacing
   for at, node in nodes {
-    height = max(height, (5 * (xs[at] - lower_xs[node.below]).abs()).ceil_div(7))
+    height = max(height, least_rise(xs[at] - lower_xs[node.below]))
   }
 
   height
 }
+
+// Returns how far an internode has to go up, to go this far sideways.
+pub fn least_rise(across: Int) -> Int { max(spacing, across.abs()) }
 
 fn find_places(stack: [Row]) -> List<List<Int>> {
   claim result.size == stack.size

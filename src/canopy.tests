@@ -16,8 +16,8 @@ test "only the nodes that are too close are moved, and only outward" {
 
 test "a row rises further when an internode has far to go" {
   node = Node { stem: 1, step: 1, below: 0, fork: none }
-  expect rise([node], [78], [0]) == 56
-  expect rise([node], [-141], [0]) == 101
+  expect rise([node], [55], [0]) == 56
+  expect rise([node], [-141], [0]) == 141
 }
 
 test "a shoot bends early to clear one that forks above it" {

@@ -10,7 +10,7 @@ import ./plant { Organ, Plant }
 pub const organ_reach = 27
 
 // How far above or below its end a curve's control point is. Two stems lean toward each other by
-// at most 2.8 times this, which has to be under canopy.spacing. Then the control points are in the
+// at most twice this, which has to be under canopy.spacing. Then the control points are in the
 // same order as the joints, and so the curves don't cross.
 const handle_rise = 18.0
 

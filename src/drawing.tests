@@ -1,5 +1,8 @@
 // These tests measure the curves that are drawn, and not the straight lines that the proofs cover.
+import vectors { vec2 }
+import ./canopy { least_rise, spacing }
 import ./helpers { one_date_plant, plant_from }
+import ./layout { Point }
 import ./model
 import ./sheet
 import ./viewer { Spot, panels_of }
@@ -21,9 +24,16 @@ fn curves_cross(first: [Spot], second: [Spot]) -> Bool {
 
 fn top(curve: [Spot]) -> Spot { curve[curve.size - 1] }
 
+// Returns how far the middle of the widest stem has to stay from another joint. A glow doesn't
+// count, as it's drawn behind every organ.
+fn clearance() -> F64 {
+  F64(organ_reach) + viewer.style_width(rule => not rule.starts_with(".glow ")) / 2.0
+}
+
 // Each joint needs a circle for its organs, which no other joint's circle or passing stem enters.
 fn expect_clear(subject: Plant) {
   reach = F64(organ_reach)
+  least = clearance()
   for panel in panels_of(sheet.draw([subject])) {
     curves = panel.organs.flat_map(organ => organ.internodes())
     for at, curve in curves {
@@ -33,7 +43,7 @@ fn expect_clear(subject: Plant) {
         expect (top(other) - joint).length() >= 2.0 * reach
         if top(other).y == joint.y and other_at < at { expect not curves_cross(curve, other) }
         if (top(other).y == joint.y or other[0].y == joint.y) and other[0] != joint {
-          expect other.all(spot => (spot - joint).length() >= reach)
+          expect other.all(spot => (spot - joint).length() >= least)
         }
       }
     }
@@ -63,4 +73,43 @@ test "a plant that forks both ways at every joint stays clear" {
 test "plants with hundreds of organs stay clear" {
   seed = u32(each(110..120))
   expect_clear(plant_from(model.make_up(seed, 100 + 2 * seed).notes(seed)))
+}
+
+// A stem's edge once came within a flower's reach in these.
+test "a stem that leans out and then turns back stays clear" {
+  (seed, organ_count) = each((u32(1), 51), (u32(107), 127), (u32(2608), 78))
+  expect_clear(plant_from(model.make_up(seed, organ_count).notes(seed)))
+}
+
+// Returns an internode that starts at (x, 0) and rises as little as it may, for each of the most
+// extreme ways that its ends can be heading.
+fn flattest_curves(x: Int, across: Int) -> List<List<Spot>> {
+  far = 1000 * spacing
+  steepest = F64(far).atan2(F64(least_rise(far))).to_degrees()
+  var curves = List<List<Spot>>()
+  for start_angle in [-steepest, 0.0, steepest] {
+    for end_angle in [-steepest, 0.0, steepest] {
+      start = Pose { point: Point { x, y: 0 }, angle: start_angle }
+      end = Pose { point: Point { x: x + across, y: least_rise(across) }, angle: end_angle }
+      drawn = viewer.Drawn { class: "stem", path: "M{x} 0{curve(start, end)}" }
+      curves.append(drawn.internodes())
+    }
+  }
+
+  curves
+}
+
+// Made-up plants seldom come near the worst that the layout's claims allow.
+test "the flattest internodes clear the nearest joints, and each other" {
+  least = clearance()
+  for across in -4 * spacing..=4 * spacing by 7 {
+    neighbors = flattest_curves(spacing, across)
+    for curve in flattest_curves(0, across) {
+      expect neighbors.all(other => not curves_cross(curve, other))
+      for side in [vec2(F64(-spacing), 0.0), vec2(F64(spacing), 0.0)] {
+        joints = [curve[0] + side, top(curve) + side]
+        expect joints.all(joint => curve.all(spot => (spot - joint).length() >= least))
+      }
+    }
+  }
 }

@@ -6,7 +6,7 @@ import math { tau }
 import vectors { vec2 }
 import ./drawing { Shape, organ_reach }
 import ./layout { Point, Pose }
-import ./viewer { Spot, numbers_in }
+import ./viewer { Spot, numbers_in, style_width }
 
 const steps = 64
 
@@ -82,17 +82,6 @@ fn heading(from: Spot, to: Spot) -> Spot { (to - from) * (1.0 / (to - from).leng
 
 fn is_for_lines(rule: Str) -> Bool {
   [".order-", ".swelling ", ".glow "].any(start => rule.starts_with(start))
-}
-
-// Returns the widest line that the chosen style rules set, or else SVG's default.
-fn style_width(is_chosen: fn(Str) -> Bool) -> F64 {
-  var widest = 1.0
-  for rule in drawing.shapes.text().lines() {
-    (_, some(rest)) = rule.cut_text("stroke-width:") else continue
-    if is_chosen(rule) { widest = max(widest, numbers_in(rest)[0]) }
-  }
-
-  widest
 }
 
 fn number(tag: html.Tag, name: Str) -> F64 { numbers_in(tag.get(name) else "0")[0] }

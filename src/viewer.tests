@@ -1,6 +1,7 @@
 // Reads a finished picture back, so that tests judge what a person would be shown.
 import html
 import vectors { Vec2, vec2 }
+import ./drawing
 
 pub data Drawn {
   title: Text = "",
@@ -100,4 +101,15 @@ pub fn along_curve(controls: [Spot], steps: Size) -> List<Spot> {
     middle = first.mix(second, t)
     start.mix(first, t).mix(middle, t).mix(middle.mix(second.mix(end, t), t), t)
   })
+}
+
+// Returns the widest line that the chosen style rules set, or else SVG's default.
+pub fn style_width(is_chosen: fn(Str) -> Bool) -> F64 {
+  var widest = 1.0
+  for rule in drawing.shapes.text().lines() {
+    (_, some(rest)) = rule.cut_text("stroke-width:") else continue
+    if is_chosen(rule) { widest = max(widest, numbers_in(rest)[0]) }
+  }
+
+  widest
 }
