@@ -23,13 +23,15 @@ pub type Site = soil | joint(stem: Text, number: Joint)
 pub data Sighting { name: Text, kind: Kind, site: Site, date: Date, source: Source }
 
 // All that the notes say about one plant, in the order that it was read.
-pub data Record {
-  name: Text,
-  source: Source,
-  arrangement: Arrangement? = none,
-  dates: List<Date> = [],
-  sightings: List<Sighting> = [],
+pub type Record {
+  pub readonly name: Text,
+  pub readonly source: Source,
+  pub readonly arrangement: Arrangement? = none,
+  pub readonly dates: List<Date> = [],
+  pub readonly sightings: List<Sighting> = [],
 }
+  claim every at, date in @dates { not @dates[..at].has(date) }
+  claim every sighting in @sightings { @dates.has(sighting.date) }
 
 pub data Notes { records: Map<Text, Record> = Map() }
 
@@ -37,6 +39,10 @@ pub data Notes { records: Map<Text, Record> = Map() }
 pub fn Notes.read(edit self, file: Str, text: Str) {
   var plant: Text? = none, date: Date? = none
   for index, raw_line in text.trim_prefix("\u{feff}").lines() {
+    invariant if date is some(day) and plant is some(name) and @records.get(name) is some(record) {
+      record.dates.has(day)
+    }
+
     line = raw_line.trim()
     if line.is_empty() or line.starts_with("#") { continue }
     source = Source { file, line: index + 1 }
@@ -81,6 +87,10 @@ fn Record.set_arrangement(edit self, word: Str, source: Source) {
 
 // Reads a line such as "main 2: leaf L3, bud B1".
 fn parse_organs(line: Str, date: Date, source: Source) -> List<Sighting> {
+  claim if succeeds {
+    every sighting in result { sighting.date == date and sighting.source == source }
+  }
+
   (place, some(organs)) = line.cut(':')
     else fail Mistake { source, message: "expected a list such as `main 2: leaf L3, bud B1`" }
   site = parse_site(place, source)
