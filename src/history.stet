@@ -1,13 +1,97 @@
 // Combines a plant's dated lists into one history, and refuses lists that contradict each other.
+part proofs/history
+
 import time { Date }
-import ./notes { Kind, Mistake, Record, Sighting, Site }
+import ./notes { Joint, Kind, Mistake, Record, Sighting, Site }
 import ./plant { Base, Organ, Plant }
 import ./timeline { Evidence, Timeline }
 
 // Each organ's sightings by its name, earliest first. The organs are in order of first sighting.
 type Sightings = Map<Text, List<Sighting>>
 
+spec fn grows_at(organs: [Organ], at: Int, site: Site) -> Bool {
+  match site {
+    :soil => organs[at].base is none
+    :joint(stem, number) => organs[at].base is some(base)
+      and base.stem < organs.size
+      and organs[base.stem].name == stem
+      and base.joint == number
+  }
+}
+
+// This organ has the sighting's name, stem and joint, and is listed as its kind on its date.
+spec fn shows(plant: Plant, sighting: Sighting, at: Int, stage: Int) -> Bool {
+  plant.organs[at].name == sighting.name
+    and grows_at(plant.organs, at, sighting.site)
+    and plant.dates[stage] == sighting.date
+    and plant.organs[at].timeline.stages[stage] == :listed(sighting.kind)
+}
+
+spec fn shows_all(plant: Plant, all: [Sighting]) -> Bool {
+  every sighting in all {
+    any at in 0..plant.organs.size {
+      any stage in 0..plant.dates.size { shows(plant, sighting, at, stage) }
+    }
+  }
+}
+
+spec fn shows_only(plant: Plant, all: [Sighting]) -> Bool {
+  every at, organ in plant.organs {
+    (any sighting in all { sighting.name == organ.name })
+      and every stage, evidence in organ.timeline.stages {
+        if evidence is :listed(_) {
+          any sighting in all { shows(plant, sighting, at, stage) }
+        }
+      }
+  }
+}
+
+spec fn has_distinct_names(organs: [Organ]) -> Bool {
+  every later in 0..organs.size {
+    every earlier in 0..later { organs[earlier].name != organs[later].name }
+  }
+}
+
+spec fn is_in_order(dates: [Date]) -> Bool {
+  every later in 0..dates.size {
+    every earlier in 0..later { dates[earlier] < dates[later] }
+  }
+}
+
+// An organ is listed once a date and never moves. Only a bud changes, and never into a leaf.
+spec fn can_follow(earlier: Sighting, later: Sighting) -> Bool {
+  earlier.date < later.date
+    and earlier.site == later.site
+    and (earlier.kind == later.kind or (earlier.kind is :bud and later.kind is not :leaf))
+}
+
+spec fn all_agree(all: [Sighting]) -> Bool {
+  every second in 0..all.size {
+    every first in 0..second {
+      all[first].name != all[second].name
+        or can_follow(all[first], all[second])
+        or can_follow(all[second], all[first])
+    }
+  }
+}
+
 pub fn combine(record: Record) -> Plant {
+  claim if not all_agree(record.sightings) { fails }
+  claim if succeeds {
+    result.name == record.name and result.arrangement == record.arrangement
+  }
+
+  claim if succeeds {
+    is_permutation(result.dates, record.dates) and is_in_order(result.dates)
+  }
+
+  // No sighting is dropped or moved, no organ is split in two, and nothing is made up.
+  claim if succeeds {
+    shows_all(result, record.sightings) and has_distinct_names(result.organs)
+  }
+
+  claim if succeeds { shows_only(result, record.sightings) }
+
   arrangement = record.arrangement else fail Mistake {
     source: record.source,
     message: "{record.name} needs `leaves alternate` or `leaves paired`",
@@ -18,12 +102,26 @@ pub fn combine(record: Record) -> Plant {
   organs = connect(find_main_stem(record, sightings), sightings, dates)
   combined = Plant(record.name, arrangement, dates, organs)
   check_bearers(combined, sightings)
+
+  proof sightings_are_shown(record.sightings, sightings, combined)
   combined
 }
 
 fn by_organ(all: [Sighting]) -> Sightings {
+  claim if succeeds {
+    is_consistent(result) and comes_from(result, all) and includes(result, all)
+  }
+
+  claim if succeeds { all_agree(all) }
+
   var sightings = Sightings()
-  for sighting in all.sorted_by(each => each.date) {
+  sorted = all.sorted_by(each => each.date)
+  for at, sighting in sorted {
+    invariant is_consistent(sightings)
+    invariant comes_from(sightings, sorted[..at])
+    invariant includes(sightings, sorted[..at])
+    invariant all_agree(sorted[..at])
+
     edit earlier = sightings.get_or_insert(sighting.name, [])
     if earlier.last() is some(last) { check_follows(last, sighting) }
     earlier.push(sighting)
@@ -66,8 +164,20 @@ fn describe(site: Site) -> Text {
 }
 
 fn find_main_stem(record: Record, sightings: Sightings) -> Text {
+  proved require is_consistent(sightings)
+
+  claim if succeeds {
+    sightings.has(result)
+      and every name, seen in sightings { (seen[0].site is :soil) == (name == result) }
+  }
+
   var main: Text? = none
   for name, seen in sightings {
+    invariant if main is some(found) { sightings.has(found) and not _rest.has(found) }
+    invariant every other, its in sightings {
+      _rest.has(other) or (its[0].site is :soil) == (main == other)
+    }
+
     if seen[0].site is not :soil { continue }
     if main is some(other) {
       fail mistake(seen[0], "can't be in the soil as well as {other}")
@@ -86,18 +196,77 @@ fn find_main_stem(record: Record, sightings: Sightings) -> Text {
   }
 }
 
-// Lists the organs outward from the main stem. Those on one stem stay in order of first sighting.
-fn connect(main: Str, sightings: Sightings, dates: [Date]) -> List<Organ> {
-  var waiting = Map<Text, List<(Text, notes.Joint)>>()
-  for name, seen in sightings {
-    :joint(stem, joint) = seen[0].site else continue
-    if not sightings.has(stem) { fail mistake(seen[0], "is on {stem}, which is never listed") }
-    waiting.get_or_insert(stem, []).push((name, joint))
+// The organs that each stem bears, and their joints, by the stem's name.
+type Borne = Map<Text, List<(Text, Joint)>>
+
+fn by_stem(sightings: Sightings) -> Borne {
+  claim if succeeds { are_on_their_stems(result, sightings) }
+  claim if succeeds {
+    every _, seen in sightings {
+      if seen.size > 0 and seen[0].site is :joint(stem, _) { result.has(stem) }
+    }
   }
 
+  var borne = Borne()
+  for name, seen in sightings {
+    invariant every stem, organs in borne {
+      every at, (other, joint) in organs {
+        not _rest.has(other)
+          and sightings.get(other) is some(its)
+          and its.size > 0
+          and its[0].site == :joint(stem, joint)
+          and every earlier in 0..at { organs[earlier].0 != other }
+      }
+    }
+
+    invariant every other, its in sightings {
+      if not _rest.has(other) and its.size > 0 and its[0].site is :joint(stem, joint) {
+        borne.get(stem) is some(organs) and organs.has((other, joint))
+      }
+    }
+
+    :joint(stem, joint) = seen[0].site else continue
+    if not sightings.has(stem) { fail mistake(seen[0], "is on {stem}, which is never listed") }
+    borne.get_or_insert(stem, []).push((name, joint))
+  }
+
+  borne
+}
+
+// Lists the organs outward from the main stem. Those on one stem stay in order of first sighting.
+fn connect(main: Str, sightings: Sightings, dates: [Date]) -> List<Organ> {
+  proved require is_consistent(sightings), is_dated(sightings, dates)
+  proved require sightings.has(main),
+    every name, seen in sightings { (seen[0].site is :soil) == (name == main) }
+
+  claim if succeeds {
+    has_distinct_names(result) and are_as_sighted(result, sightings, dates)
+  }
+
+  claim if succeeds {
+    every name, _ in sightings { has_organ(result, name) }
+  }
+
+  var waiting = by_stem(sightings)
   var organs: List<Organ> = [organ(main, none, sightings, dates)], stem: Size = 0
   while stem < organs.size {
-    for (name, joint) in waiting.swap_remove(organs[stem].name) else [] {
+    invariant are_on_their_stems(waiting, sightings)
+    invariant has_distinct_names(organs) and are_as_sighted(organs, sightings, dates)
+    invariant every name, seen in sightings {
+      has_organ(organs, name) == not (seen[0].site is :joint(parent, _) and waiting.has(parent))
+    }
+
+    borne = waiting.swap_remove(organs[stem].name) else []
+    spec before = organs
+    for done, (name, joint) in borne {
+      invariant organs.size == before.size + done
+      invariant every at, earlier in before { organs[at] == earlier }
+      invariant every at in before.size..organs.size {
+        organs[at].name == borne[at - before.size].0
+      }
+
+      invariant are_as_sighted(organs, sightings, dates)
+
       organs.push(organ(name, Base { stem, joint }, sightings, dates))
     }
 
@@ -118,8 +287,16 @@ fn sightings_of(name: Str, sightings: Sightings) -> [Sighting] {
 }
 
 fn organ(name: Str, base: Base?, sightings: Sightings, dates: [Date]) -> Organ {
+  proved require is_consistent(sightings), is_dated(sightings, dates)
+
+  claim result.name == name and result.base == base
+  claim sightings.get(name) is some(seen) and lists(result.timeline, seen, dates)
+
   var stages = List<Evidence>.filled(dates.size, :missing)
-  for sighting in sightings_of(name, sightings) {
+  seen = sightings_of(name, sightings)
+  for at, sighting in seen {
+    invariant lists(Timeline { stages }, seen[..at], dates)
+
     stages[dates.partition_point(date => date < sighting.date)] = :listed(sighting.kind)
   }
 
