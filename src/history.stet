@@ -247,6 +247,10 @@ fn connect(main: Str, sightings: Sightings, dates: [Date]) -> List<Organ> {
     every name, _ in sightings { has_organ(result, name) }
   }
 
+  claim if succeeds {
+    every each in result { not each.timeline.stages.has(:implied) }
+  }
+
   var waiting = by_stem(sightings)
   var organs: List<Organ> = [organ(main, none, sightings, dates)], stem: Size = 0
   while stem < organs.size {
@@ -291,6 +295,7 @@ fn organ(name: Str, base: Base?, sightings: Sightings, dates: [Date]) -> Organ {
 
   claim result.name == name and result.base == base
   claim sightings.get(name) is some(seen) and lists(result.timeline, seen, dates)
+  claim not result.timeline.stages.has(:implied)
 
   var stages = List<Evidence>.filled(dates.size, :missing)
   seen = sightings_of(name, sightings)

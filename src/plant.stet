@@ -21,6 +21,7 @@ pub type Plant {
   claim is_tree(@organs, @dates.size)
   claim has_orders(@organs, @orders)
   claim stems_are_known_from(@organs, @dates.size, 0)
+  claim is_implied_by_organs(@organs)
 
 // The main stem comes first, and every other organ comes after its stem.
 pub fn is_tree(organs: [Organ], stage_count: Size) -> Bool {
@@ -48,6 +49,21 @@ spec fn stems_are_known_from(organs: [Organ], stage_count: Size, first: Int) -> 
   }
 }
 
+// A stem is only implied on a date when something on it is known to be there.
+spec fn is_implied_by_organs(organs: [Organ]) -> Bool {
+  every at, stem in organs {
+    every stage, evidence in stem.timeline.stages {
+      if evidence is :implied {
+        any organ in organs {
+          organ.base is some(base)
+            and base.stem == at
+            and organ.timeline.is_known_in(stage, stage + 1)
+        }
+      }
+    }
+  }
+}
+
 // Every organ is kept at its joint, and all that changes is that a missing one may become implied.
 spec fn keeps_the_lists(before: [Organ], after: [Organ]) -> Bool {
   after.size == before.size and every at, organ in before {
@@ -68,6 +84,7 @@ pub fn Plant.new(
   take organs: List<Organ>,
 ) -> Plant {
   require is_tree(organs, dates.size)
+  proved require every organ in organs { not organ.timeline.stages.has(:implied) }
 
   claim keeps_the_lists(old organs, result.organs)
 
@@ -78,15 +95,16 @@ pub fn Plant.new(
 // Marks each stem as implied on the dates when it's missing but something on it isn't. Going from
 // the tips down carries that through any number of missing stems.
 fn imply_stems(edit organs: List<Organ>, stage_count: Size) {
-  proved require is_tree(organs, stage_count)
+  proved require is_tree(organs, stage_count), is_implied_by_organs(organs)
 
-  claim is_tree(organs, stage_count)
+  claim is_tree(organs, stage_count) and is_implied_by_organs(organs)
   claim stems_are_known_from(organs, stage_count, 0)
   claim keeps_the_lists(old organs, organs)
 
   for at in reverse 0..organs.size {
     // Only earlier organs change from here on, so those that are done stay done.
     invariant stems_are_known_from(organs, stage_count, at)
+    invariant is_implied_by_organs(organs)
 
     base = organs[at].base else continue
     organs[base.stem].timeline = organs[base.stem].timeline.implied_by(organs[at].timeline)
