@@ -3,7 +3,7 @@ part proofs/history
 
 import time { Date }
 import ./notes { Joint, Kind, Mistake, Record, Sighting, Site }
-import ./plant { Base, Organ, Plant }
+import ./plant { Base, NotAStem, Organ, Plant }
 import ./timeline { Evidence, Timeline }
 
 // Each organ's sightings by its name, earliest first. The organs are in order of first sighting.
@@ -100,8 +100,9 @@ pub fn combine(record: Record) -> Plant {
   dates = record.dates.sorted()
   sightings = by_organ(record.sightings)
   organs = connect(find_main_stem(record, sightings), sightings, dates)
-  combined = Plant(record.name, arrangement, dates, organs)
-  check_bearers(combined, sightings)
+  combined = Plant(record.name, arrangement, dates, organs) catch fault {
+    fail bearer_mistake(fault, sightings)
+  }
 
   proof sightings_are_shown(record.sightings, sightings, combined)
   combined
@@ -308,16 +309,11 @@ fn organ(name: Str, base: Base?, sightings: Sightings, dates: [Date]) -> Organ {
   Organ { name, base, timeline: Timeline { stages } }
 }
 
-// Whatever bears an organ has to be a stem by the time that organ appears.
-fn check_bearers(combined: Plant, sightings: Sightings) {
-  for child in combined.organs {
-    base = child.base else continue
-    stage = child.timeline.stages.find_where(evidence => evidence is not :missing)
-      else panic("every organ was sighted")
-    date = combined.dates[stage]
-    for seen in sightings_of(combined.organs[base.stem].name, sightings) {
-      if seen.kind is :stem or (seen.kind is :bud and seen.date < date) { continue }
-      fail mistake(seen, "is a {seen.kind.name} here, but {child.name} grows from it on {date}")
-    }
-  }
+fn bearer_mistake(fault: NotAStem, sightings: Sightings) -> Mistake {
+  sighting = sightings_of(fault.bearer, sightings).first_where(seen => seen.date == fault.date)
+    else panic("what's listed was sighted")
+  mistake(
+    sighting,
+    "is a {fault.kind.name} here, but {fault.child} grows from it on {fault.child_date}",
+  )
 }

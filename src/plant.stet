@@ -1,6 +1,6 @@
 // One plant's whole history: every organ that it ever had, and what each date's list says of it.
 import time { Date }
-import ./notes { Arrangement, Joint }
+import ./notes { Arrangement, Joint, Kind }
 import ./timeline { Timeline }
 
 // The joint that an organ grows from. `stem` is a position among the plant's organs.
@@ -22,6 +22,7 @@ pub type Plant {
   claim has_orders(@organs, @orders)
   claim stems_are_known_from(@organs, @dates.size, 0)
   claim is_implied_by_organs(@organs)
+  claim only_stems_bear(@organs, @dates.size)
 
 // The main stem comes first, and every other organ comes after its stem.
 pub fn is_tree(organs: [Organ], stage_count: Size) -> Bool {
@@ -64,6 +65,20 @@ spec fn is_implied_by_organs(organs: [Organ]) -> Bool {
   }
 }
 
+// Whatever bears an organ is only ever listed as a stem, or as a bud before that organ appears.
+spec fn only_stems_bear(organs: [Organ], stage_count: Size) -> Bool {
+  every organ in organs {
+    if organ.base is some(base) {
+      organ.timeline.is_known_in(0, stage_count)
+        and every stage, evidence in organs[base.stem].timeline.stages {
+          if evidence is :listed(kind) {
+            kind is :stem or (kind is :bud and not organ.timeline.is_known_in(0, stage + 1))
+          }
+        }
+    }
+  }
+}
+
 // Every organ is kept at its joint, and all that changes is that a missing one may become implied.
 spec fn keeps_the_lists(before: [Organ], after: [Organ]) -> Bool {
   after.size == before.size and every at, organ in before {
@@ -77,6 +92,9 @@ spec fn keeps_the_lists(before: [Organ], after: [Organ]) -> Bool {
   }
 }
 
+// On `date`, `bearer` is listed as a kind that can't have borne `child` since `child_date`.
+pub data NotAStem { bearer: Text, kind: Kind, date: Date, child: Text, child_date: Date }
+
 pub fn Plant.new(
   take name: Text,
   arrangement: Arrangement,
@@ -86,9 +104,10 @@ pub fn Plant.new(
   require is_tree(organs, dates.size)
   proved require every organ in organs { not organ.timeline.stages.has(:implied) }
 
-  claim keeps_the_lists(old organs, result.organs)
+  claim if succeeds { keeps_the_lists(old organs, result.organs) }
 
   imply_stems(edit organs, dates.size)
+  check_bearers(organs, dates)
   Plant { name, arrangement, dates, orders: branch_orders(organs, dates.size), organs }
 }
 
@@ -108,6 +127,30 @@ fn imply_stems(edit organs: List<Organ>, stage_count: Size) {
 
     base = organs[at].base else continue
     organs[base.stem].timeline = organs[base.stem].timeline.implied_by(organs[at].timeline)
+  }
+}
+
+fn check_bearers(organs: [Organ], dates: [Date]) {
+  proved require is_tree(organs, dates.size)
+
+  claim succeeds == only_stems_bear(organs, dates.size)
+
+  for child in organs {
+    base = child.base else continue
+    bearer = organs[base.stem]
+    first = child.timeline.stages.find_where(evidence => evidence is not :missing)
+      else panic("every organ was sighted")
+    for stage, evidence in bearer.timeline.stages {
+      :listed(kind) = evidence else continue
+      if kind is :stem or (kind is :bud and stage < first) { continue }
+      fail NotAStem {
+        bearer: bearer.name,
+        kind,
+        date: dates[stage],
+        child: child.name,
+        child_date: dates[first],
+      }
+    }
   }
 }
 
@@ -131,6 +174,16 @@ pub proof fn nothing_floats(plant: Plant, organ: Size, stage: Size) {
   claim if plant.organs[organ].base is some(base)
       and plant.organs[organ].timeline.status(stage) is :seen | :unobserved {
     plant.organs[base.stem].timeline.status(stage) is :seen | :unobserved
+  }
+}
+
+// No organ is drawn growing from a leaf, a bud or a flower.
+pub proof fn organs_grow_from_stems(plant: Plant, organ: Size, stage: Size) {
+  require organ < plant.organs.size, stage < plant.dates.size
+
+  claim if plant.organs[organ].base is some(base)
+      and plant.organs[organ].timeline.is_known_in(0, stage + 1) {
+    plant.organs[base.stem].timeline.kind(stage) == :stem
   }
 }
 
