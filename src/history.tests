@@ -76,3 +76,86 @@ test "only a stem bears organs" {
     == "n:5: X is a bud here, but S grows from it on 2027-03-01"
   expect complaint("{heading}main 1: bud X\n{next_week}\nX 1: leaf L") == "accepted"
 }
+
+// With so few names and dates, made-up lines often meet.
+type Name = m | a | b | c
+type Day = Int where 1 <= it <= 3
+type Number = Int where 1 <= it <= 2
+data Line { name: Name, kind: Kind, on: (Name, Number)?, day: Day }
+
+fn Line.text(self) -> Text {
+  site = if @on is some((stem, number)) { "{stem.name} {number}" } else { "soil" }
+  "date 2027-03-0{@day}\n{site}: {@kind.name} {@name.name}\n"
+}
+
+// Returns the stems below a line's organ, as far as they're listed, or until they must be a loop.
+fn stems_below(line: Line, lines: [Line]) -> List<Name> {
+  var stems = List<Name>(), on = line.on
+  while on is some((stem, _)) and stems.size <= Name.all.size {
+    stems.push(stem)
+    on = lines.first_where(other => other.name == stem)?.on
+  }
+
+  stems
+}
+
+fn clash(first: Line, second: Line) -> Bool {
+  if first.name != second.name { return first.on is none and second.on is none }
+  (earlier, later) = if first.day < second.day { (first, second) } else { (second, first) }
+  opens = earlier.kind is :bud and later.kind is :stem | :flower
+  first.day == second.day or first.on != second.on or (first.kind != second.kind and not opens)
+}
+
+// Says whether a line has a part in any contradiction, going by the words of README.md.
+fn is_at_fault(at: Size, lines: [Line]) -> Bool {
+  line = lines[at]
+  if (lines[..at] + lines[at + 1..]).any(other => clash(line, other)) { return true }
+
+  lowest = stems_below(line, lines).last() else line.name
+  if not lines.any(other => other.name == lowest and other.on is none) { return true }
+  if line.kind is :stem { return false }
+
+  line.on is none or lines.any(other => {
+    stems_below(other, lines).has(line.name) and (line.kind is not :bud or other.day <= line.day)
+  })
+}
+
+// The claims say what becomes of notes that are accepted, but not that good ones are.
+fn expect_judged_rightly(lines: [Line]) {
+  faults = List.filled_by(lines.size, at => is_at_fault(at, lines))
+  _ = plant_from("plant A\nleaves paired\n{lines.map(line => line.text()).join("")}") catch e {
+    expect e.source.line % 2 == 0 and faults[e.source.line / 2 - 2]
+    return
+  }
+
+  expect not faults.has(true)
+}
+
+const sound_lines: List<Line> = [
+  Line { name: :m, kind: :stem, on: none, day: 2 },
+  Line { name: :a, kind: :bud, on: (:m, 1), day: 1 },
+  Line { name: :b, kind: :bud, on: (:a, 1), day: 3 },
+]
+
+test "any one more line is accepted, or else refused with a line at fault" {
+  var sites: List<(Name, Number)?> = [none]
+  for stem in Name.all { sites.append([(stem, 1), (stem, 2)]) }
+  for on in sites {
+    for day in 1..=3 {
+      for name in Name.all {
+        for kind in Kind.all {
+          expect_judged_rightly(sound_lines + [Line { name, kind, on, day }])
+        }
+      }
+    }
+  }
+}
+
+type FewLines = List<Line> where it.size <= 4
+
+test "several more lines are accepted, or else refused with a line at fault" (
+  more: FewLines,
+  starts_bare: Bool,
+) {
+  expect_judged_rightly(more + sound_lines[..if starts_bare { 1 } else { 3 }])
+}
