@@ -31,7 +31,7 @@ pub fn place_organs(plant: Plant) -> List<Place> {
     for step, knot in stem_knots {
       bend = bends[stem][step]
       for seat in knot.seats {
-        angle = angle_of(seat, knot, bend.angle, plant, paths)
+        angle = angle_of(seat, knot, bend.angle, paths)
         poses[seat.organ] = Pose { point: bend.point, angle }
       }
     }
@@ -83,14 +83,13 @@ fn bends_along(stem: Size, knots: [List<Knot>], paths: [List<Point>]) -> List<Po
 }
 
 // A bud that will grow into a shoot already points the way that the shoot will go.
-fn angle_of(seat: Seat, knot: Knot, heading: F64, plant: Plant, paths: [List<Point>]) -> F64 {
+fn angle_of(seat: Seat, knot: Knot, heading: F64, paths: [List<Point>]) -> F64 {
   sign = F64(seat.side.sign)
-  is_leaf = plant.organs[seat.organ].timeline.kind(plant.dates.size - 1) == :leaf
   for other in knot.seats {
     [base, first, ..] = paths[other.organ] else continue
     if other.side != seat.side { continue }
-    return bearing(base, first) + if is_leaf { sign * leaf_turn_from_shoot } else { 0.0 }
+    return bearing(base, first) + if seat.is_leaf { sign * leaf_turn_from_shoot } else { 0.0 }
   }
 
-  heading + sign * if is_leaf { leaf_turn } else { bud_turn }
+  heading + sign * if seat.is_leaf { leaf_turn } else { bud_turn }
 }

@@ -26,7 +26,7 @@ pub type Plant {
 
 // The main stem comes first, and every other organ comes after its stem.
 pub fn is_tree(organs: [Organ], stage_count: Size) -> Bool {
-  organs.size > 0 and every at, organ in organs {
+  organs.size > 0 and stage_count > 0 and every at, organ in organs {
     organ.timeline.stages.size == stage_count
       and if organ.base is some(base) { base.stem < at } else { at == 0 }
   }
