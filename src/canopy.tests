@@ -2,7 +2,8 @@ import ./helpers { one_date_plant }
 import ./seating
 
 fn arranged(lists: Str) -> List<Level> {
-  arrange(rows.stack(seating.seat_organs(one_date_plant("paired", lists))))
+  subject = one_date_plant("paired", lists)
+  arrange(rows.stack(seating.seat_organs(subject), proof_only(subject)))
 }
 
 test "a plant with no shoots stands straight, with even joints" {

@@ -3,7 +3,7 @@
 import ./canopy
 import ./plant { Plant }
 import ./rows
-import ./seating { Knot, Seat }
+import ./seating { Knot, Seat, is_seated }
 
 // How far an organ turns from its stem. A bud sits in the axil, between the stem and the leaf.
 const leaf_turn = 80.0
@@ -24,7 +24,7 @@ pub data Place {
 // Returns a place for each of the plant's organs.
 pub fn place_organs(plant: Plant) -> List<Place> {
   knots = seating.seat_organs(plant)
-  paths = trace_stems(knots)
+  paths = trace_stems(knots, proof_only(plant))
   var poses = List.filled(knots.size, Pose { point: Point { x: 0, y: 0 }, angle: 0.0 })
   bends = List.filled_by(knots.size, stem => bends_along(stem, knots, paths))
   for stem, stem_knots in knots {
@@ -41,8 +41,10 @@ pub fn place_organs(plant: Plant) -> List<Place> {
 }
 
 // Returns each stem's base, and then a point for each of its knots.
-fn trace_stems(knots: [List<Knot>]) -> List<List<Point>> {
-  stack = rows.stack(knots)
+fn trace_stems(knots: [List<Knot>], plant: ProofOnly<Plant>) -> List<List<Point>> {
+  proved require is_seated(knots, plant)
+
+  stack = rows.stack(knots, plant)
   levels = canopy.arrange(stack)
   var paths = List.filled(knots.size, List<Point>())
   for at in 1..stack.size {

@@ -3,7 +3,7 @@ import ./helpers { one_date_plant }
 // Shows each row as its nodes' stems.
 fn stacked(lists: Str) -> List<Text> {
   subject = one_date_plant("paired", lists)
-  stack(seating.seat_organs(subject))
+  stack(seating.seat_organs(subject), proof_only(subject))
     .map(row => row.nodes.map(node => "{subject.organs[node.stem].name}").join(" "))
 }
 
