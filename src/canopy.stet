@@ -32,6 +32,13 @@ pub fn arrange(stack: [Row]) -> List<Level> {
   }
 
   claim every at in 1..stack.size { is_upright(stack[at], result[at], result[at - 1]) }
+  claim every upper, level in result {
+    if upper == 0 {
+      level.y == 0
+    } else {
+      every lower in 0..upper { level.y - result[lower].y >= spacing }
+    }
+  }
 
   places = find_places(stack)
   var levels = List<Level>()

@@ -1,8 +1,10 @@
 // Gives each organ of a plant one place and one angle, which every date's drawing then shares.
 // Angles are in degrees, clockwise from straight up.
-import ./canopy
+part proofs/layout
+
+import ./canopy { Level, spacing }
 import ./plant { Plant }
-import ./rows
+import ./rows { Row, foot_row }
 import ./seating { Knot, Seat, is_seated }
 
 // How far an organ turns from its stem. A bud sits in the axil, between the stem and the leaf.
@@ -21,16 +23,65 @@ pub data Place {
   bends: List<Pose>,  // where each knot is, and which way the stem is heading there
 }
 
+// Two circles of half the spacing, around these points, don't overlap.
+pub spec fn are_apart(a: Point, b: Point) -> Bool {
+  (a.x - b.x).abs() >= spacing or (a.y - b.y).abs() >= spacing
+}
+
+// The organ is seated at this knot of its stem, which has its joint's number, and it starts there.
+pub spec fn sits_at(organ: Int, step: Int, places: [Place], plant: Plant) -> Bool {
+  plant.organs[organ].base is some(base)
+    and 0 <= step < places[base.stem].knots.size
+    and places[base.stem].knots[step].holds(organ)
+    and places[base.stem].knots[step].joint == base.joint
+    and places[organ].pose.point == places[base.stem].bends[step].point
+}
+
+// Each stem has a bend for each knot, going up from its base, and each organ is on its own stem.
+pub spec fn is_laid_out(places: [Place], plant: Plant) -> Bool {
+  places.size == plant.organs.size
+    and (every at, place in places {
+      place.bends.size == place.knots.size
+        and place.knots.is_empty()
+          == (plant.organs[at].timeline.kind(plant.dates.size - 1) != :stem)
+        and seating.is_rising(place.knots)
+        and every step, bend in place.bends {
+          bend.point.y >= place.pose.point.y + spacing
+            and every lower in 0..step { bend.point.y >= place.bends[lower].point.y + spacing }
+        }
+    })
+    and every at, organ in plant.organs {
+      if organ.base is some(base) {
+        any step in 0..places[base.stem].knots.size { sits_at(at, step, places, plant) }
+      }
+    }
+}
+
 // Returns a place for each of the plant's organs.
 pub fn place_organs(plant: Plant) -> List<Place> {
+  claim is_laid_out(result, plant)
+  claim every second in 0..result.size {
+    every first in 0..second {
+      every a in result[first].bends {
+        every b in result[second].bends { are_apart(a.point, b.point) }
+      }
+    }
+  }
+
   knots = seating.seat_organs(plant)
   paths = trace_stems(knots, proof_only(plant))
   var poses = List.filled(knots.size, Pose { point: Point { x: 0, y: 0 }, angle: 0.0 })
   bends = List.filled_by(knots.size, stem => bends_along(stem, knots, paths))
   for stem, stem_knots in knots {
+    invariant are_posed(poses, knots, paths, stem, 0, 0)
+
     for step, knot in stem_knots {
+      invariant are_posed(poses, knots, paths, stem, step, 0)
+
       bend = bends[stem][step]
-      for seat in knot.seats {
+      for done, seat in knot.seats {
+        invariant are_posed(poses, knots, paths, stem, step, done)
+
         angle = angle_of(seat, knot, bend.angle, paths)
         poses[seat.organ] = Pose { point: bend.point, angle }
       }
@@ -44,19 +95,27 @@ pub fn place_organs(plant: Plant) -> List<Place> {
 fn trace_stems(knots: [List<Knot>], plant: ProofOnly<Plant>) -> List<List<Point>> {
   proved require is_seated(knots, plant)
 
+  claim are_paths(result, knots)
+
   stack = rows.stack(knots, plant)
   levels = canopy.arrange(stack)
   var paths = List.filled(knots.size, List<Point>())
   for at in 1..stack.size {
+    invariant are_traced(paths, stack, levels, knots, plant, at, 0)
+
     level = levels[at]
     lower = levels[at - 1]
     for index, node in stack[at].nodes {
+      invariant are_traced(paths, stack, levels, knots, plant, at, index)
+
+      if node.step > knots[node.stem].size { continue }
       edit path = paths[node.stem]
       if node.step == 1 { path.push(Point { x: lower.xs[node.below], y: lower.y }) }
-      if node.step <= knots[node.stem].size { path.push(Point { x: level.xs[index], y: level.y }) }
+      path.push(Point { x: level.xs[index], y: level.y })
     }
   }
 
+  proof traced_paths_fit(paths, stack, levels, knots, plant)
   paths
 }
 
@@ -71,6 +130,11 @@ pub fn midway(from: Point, to: Point) -> Pose {
 // At each knot, a stem heads halfway between the internode below it and the one above. At a fork it
 // heads straight up the one above, or it could swing across a shoot that leaves close beside it.
 fn bends_along(stem: Size, knots: [List<Knot>], paths: [List<Point>]) -> List<Pose> {
+  claim result.size == knots[stem].size
+  claim every step, bend in result {
+    step + 1 < paths[stem].size and bend.point == paths[stem][step + 1]
+  }
+
   path = paths[stem]
   var bends = List<Pose>()
   for step, knot in knots[stem] {
@@ -94,4 +158,28 @@ fn angle_of(seat: Seat, knot: Knot, heading: F64, paths: [List<Point>]) -> F64 {
   }
 
   heading + sign * if seat.is_leaf { leaf_turn } else { bud_turn }
+}
+
+// Of two organs on one stem, the one that was recorded at the higher joint is higher.
+pub proof fn joints_keep_their_order(plant: Plant, lower: Size, upper: Size) {
+  require lower < plant.organs.size, upper < plant.organs.size
+
+  claim if place_organs(plant) returns places {
+    if plant.organs[lower].base is some(low)
+        and plant.organs[upper].base is some(high)
+        and low.stem == high.stem
+        and low.joint < high.joint {
+      places[upper].pose.point.y >= places[lower].pose.point.y + spacing
+    }
+  }
+}
+
+// Two organs that weren't recorded at the same joint have room between them.
+pub proof fn joints_keep_apart(plant: Plant, first: Size, second: Size) {
+  require 0 < first < plant.organs.size, 0 < second < plant.organs.size
+
+  claim if place_organs(plant) returns places {
+    plant.organs[first].base == plant.organs[second].base
+      or are_apart(places[first].pose.point, places[second].pose.point)
+  }
 }
