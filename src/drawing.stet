@@ -1,9 +1,10 @@
-// Draws one plant on one date, with its foot at the origin. A date only chooses which organs show,
-// and how they're marked. It moves nothing.
+// Draws one plant on one date, with its foot at the origin. It's given the figures that show, and
+// never the date.
 import markup
-import ./layout { Place, Pose }
+import ./growth { Figure }
+import ./layout { Pose }
 import ./notes { Kind }
-import ./plant { Organ, Plant }
+import ./plant { Plant }
 
 // Every organ's outline fits this close to its joint, which is under half of the distance between
 // joints.
@@ -30,36 +31,22 @@ pub fn order_class(order: Size) -> Text {
   if order < 2 { "order-{order}" } else { "order-{2 + (order - 2) % 4}" }
 }
 
-// An organ is drawn faded on the date that it's found shed. After that, only its scar is left.
-pub fn draw_stage(plant: Plant, places: [Place], stage: Size) -> Html {
+// The figures go from the tips down, which puts each fork's joint on top of its shoots.
+pub fn draw_stage(plant: Plant, figures: [Figure]) -> Html {
   var glows = List<Html>(), stems = List<Html>(), others = List<Html>()
+  for figure in figures {
+    outline = draw_organ(figure, plant.orders[figure.organ])
+    body: Html = if figure.has_body { outline.body } else { "" }
+    scar: Html = if figure.has_scar { draw_scar(figure.pose) } else { "" }
+    if figure.is_new { glows.push(outline.glow) }
 
-  // Going from the tips down puts each fork's joint on top of its shoots.
-  for at, organ in reverse plant.organs {
-    kind = organ.timeline.kind(stage) else continue
-    status = organ.timeline.status(stage)
-    has_body = status.is_standing() or organ.timeline.is_newly_shed(stage)
-    has_scar = status is :shed and is_on_standing_stem(plant, organ, stage)
-    if not has_body and not has_scar { continue }
-
-    figure = draw_organ(plant, at, kind, places[at], stage)
-    body: Html = if has_body { figure.body } else { "" }
-    scar: Html = if has_scar { draw_scar(places[at].pose) } else { "" }
-    is_new = organ.timeline.is_new(stage)
-    if is_new { glows.push(figure.glow) }
-
-    state = if is_new { "new" } else { status.name }
-    title = caption(plant, at, kind, state)
-    edit layer = if kind is :stem { stems } else { others }
-    layer.push("<g class=\"{kind.name} {state}\"><title>{title}</title>{body}{scar}</g>\n")
+    state = if figure.is_new { "new" } else { figure.status.name }
+    title = caption(plant, figure.organ, figure.kind, state)
+    edit layer = if figure.kind is :stem { stems } else { others }
+    layer.push("<g class=\"{figure.kind.name} {state}\"><title>{title}</title>{body}{scar}</g>\n")
   }
 
   "{glows}\n{stems}{others}"
-}
-
-fn is_on_standing_stem(plant: Plant, organ: Organ, stage: Size) -> Bool {
-  base = organ.base else return true
-  plant.organs[base.stem].timeline.status(stage).is_standing()
 }
 
 // Says what an organ is, for a viewer to show under the pointer.
@@ -70,27 +57,18 @@ fn caption(plant: Plant, at: Size, kind: Kind, state: Str) -> Text {
   "{organ.name}: {noun} on {plant.organs[base.stem].name} {base.joint}, {state}"
 }
 
-// An organ's outline, and the highlight that goes behind it when it's new.
-data Figure { body: Html, glow: Html }
+// An organ's body, and the highlight that goes behind it when it's new.
+data Outline { body: Html, glow: Html }
 
-fn draw_organ(plant: Plant, at: Size, kind: Kind, place: Place, stage: Size) -> Figure {
-  (body, glow) = match kind {
-    :stem => return draw_stem(place, knots_grown(plant, place, stage), plant.orders[at])
+fn draw_organ(figure: Figure, order: Size) -> Outline {
+  (body, glow) = match figure.kind {
+    :stem => return draw_stem(figure, order)
     :leaf => (Shape.leaf, Shape.leaf_glow)
     :bud => (Shape.bud, Shape.bud_glow)
     :flower => (Shape.flower, Shape.flower_glow)
   }
 
-  Figure { body: put_shape(body, place.pose), glow: put_shape(glow, place.pose) }
-}
-
-// A stem goes as far as the last knot that has borne anything yet, or else to its first.
-fn knots_grown(plant: Plant, place: Place, stage: Size) -> Size {
-  last = place.knots.find_last_where(knot => {
-    knot.seats.any(seat => plant.organs[seat.organ].timeline.status(stage) is not :to_come)
-  })
-
-  (last else 0) + 1
+  Outline { body: put_shape(body, figure.pose), glow: put_shape(glow, figure.pose) }
 }
 
 pub fn put_shape(shape: Shape, pose: Pose) -> Html {
@@ -103,11 +81,11 @@ pub fn draw_scar(pose: Pose) -> Html {
   "<use href=\"#scar\" transform=\"translate({ahead(pose, scar_distance)})\"/>"
 }
 
-fn draw_stem(place: Place, knot_count: Size, order: Size) -> Figure {
-  var path = "M{ahead(place.pose, 0.0)}", marks = List<Html>()
-  var start = place.pose, start_joint = 0
-  for step, end in place.bends[..knot_count] {
-    joint = place.knots[step].joint
+fn draw_stem(stem: Figure, order: Size) -> Outline {
+  var path = "M{ahead(stem.pose, 0.0)}", marks = List<Html>()
+  var start = stem.pose, start_joint = 0
+  for step, end in stem.bends {
+    joint = stem.knots[step].joint
     path.add(curve(start, end))
     if joint == start_joint {
       marks.push("<path class=\"swelling\" d=\"M{ahead(start, 0.0)}{curve(start, end)}\"/>")
@@ -120,8 +98,8 @@ fn draw_stem(place: Place, knot_count: Size, order: Size) -> Figure {
   }
 
   path.add("L{ahead(start, tip_length)}")
-  joints = place.bends[..knot_count].map(bend => put_shape(:joint, bend))
-  Figure {
+  joints = stem.bends.map(bend => put_shape(:joint, bend))
+  Outline {
     body: "<g class=\"{order_class(order)}\"><path class=\"axis\" d=\"{path}\"/>{marks}{joints}</g>",
     glow: "<path class=\"glow\" d=\"{path}\"/>",
   }

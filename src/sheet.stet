@@ -2,7 +2,8 @@
 import markup
 import unicode
 import ./drawing { organ_reach }
-import ./layout { Place }
+import ./growth
+import ./layout { Place, is_laid_out }
 import ./legend
 import ./plant { Plant }
 import ./tally { Tallies }
@@ -82,10 +83,13 @@ fn draw_plant(
   tallies: Tallies,
   scale: Scale,
 ) -> Band {
+  proved require is_laid_out(places, plant)
+
   panel_width = scale.panel_width
   soil = name_height + extent.top
   foot = (panel_width + extent.left - extent.right) / 2
   center = panel_width / 2 - foot
+  stages = growth.stages(plant, places)
   var panels = List<Html>()
   for stage, date in plant.dates {
     panels.push("""
@@ -93,7 +97,7 @@ fn draw_plant(
       <path d="M{margin / 2 - foot} 0h{panel_width - margin}" stroke="#b9a88c" stroke-width="2"/>
       <text class="date" x="{center}" y="24">{date.text()}</text>
       {tallies.draw(stage, scale.full_bar, center, date_height)}
-      {drawing.draw_stage(plant, places, stage)}</g>
+      {drawing.draw_stage(plant, stages[stage])}</g>
 
       """)
   }
