@@ -1,8 +1,10 @@
 // Chooses what shows of a plant on each of its dates. This is the last step that knows which date
 // it is, so no later one can move an organ because of it.
+part proofs/growth
+
 import ./layout { Place, Pose, is_laid_out }
 import ./notes { Kind }
-import ./plant { Organ, Plant }
+import ./plant { Organ, Plant, nothing_floats, organs_grow_from_stems }
 import ./seating { Knot }
 import ./timeline { Status }
 
@@ -39,6 +41,11 @@ pub fn stages(plant: Plant, places: [Place]) -> List<List<Figure>> {
     every figure in figures { is_figure(figure, plant, places, stage) }
   }
 
+  claim every stage, figures in result { shows_each_once(figures, plant, stage, 0) }
+  claim every figures in result {
+    every figure in figures { is_attached(figure, figures, plant) }
+  }
+
   claim every later in 0..result.size {
     every earlier in 0..later {
       every before in result[earlier] {
@@ -73,8 +80,54 @@ spec fn is_in_place(figure: Figure, place: Place, plant: Plant, stage: Int) -> B
     }
 }
 
-spec fn is_figure(figure: Figure, plant: Plant, places: [Place], stage: Int) -> Bool {
-  figure.organ < places.size and is_in_place(figure, places[figure.organ], plant, stage)
+spec fn needs_body(organ: Organ, stage: Size) -> Bool {
+  organ.timeline.status(stage) is :seen | :unobserved or organ.timeline.is_newly_shed(stage)
+}
+
+spec fn needs_scar(organ: Organ, plant: Plant, stage: Size) -> Bool {
+  organ.timeline.status(stage) is :shed
+    and if organ.base is some(base) {
+      plant.organs[base.stem].timeline.status(stage) is :seen | :unobserved
+    }
+}
+
+spec fn is_marked(figure: Figure, organ: Organ, plant: Plant, stage: Size) -> Bool {
+  organ.timeline.kind(stage) == figure.kind
+    and figure.status == organ.timeline.status(stage)
+    and figure.is_new == organ.timeline.is_new(stage)
+    and figure.has_body == needs_body(organ, stage)
+    and figure.has_scar == needs_scar(organ, plant, stage)
+    and (figure.has_body or figure.has_scar)
+}
+
+spec fn is_figure(figure: Figure, plant: Plant, places: [Place], stage: Size) -> Bool {
+  figure.organ < plant.organs.size
+    and is_in_place(figure, places[figure.organ], plant, stage)
+    and is_marked(figure, plant.organs[figure.organ], plant, stage)
+}
+
+// Of the organs from `first` on, each that has anything to show has one figure.
+spec fn shows_each_once(figures: [Figure], plant: Plant, stage: Size, first: Int) -> Bool {
+  (every index, figure in figures {
+    figure.organ >= first and every before in 0..index { figures[before].organ > figure.organ }
+  })
+    and every at, organ in plant.organs {
+      if at >= first and (needs_body(organ, stage) or needs_scar(organ, plant, stage)) {
+        any figure in figures { figure.organ == at }
+      }
+    }
+}
+
+// Nothing hangs in the air: an organ's stem is drawn too, and has grown as far as that organ.
+spec fn is_attached(figure: Figure, figures: [Figure], plant: Plant) -> Bool {
+  if plant.organs.get(figure.organ)?.base is some(base) {
+    any stem in figures {
+      stem.organ == base.stem
+        and stem.kind is :stem
+        and stem.has_body
+        and any bend in stem.bends { bend.point == figure.pose.point }
+    }
+  }
 }
 
 fn figures_on(stage: Size, plant: Plant, places: [Place]) -> List<Figure> {
@@ -83,11 +136,19 @@ fn figures_on(stage: Size, plant: Plant, places: [Place]) -> List<Figure> {
   require stage < plant.dates.size
   proved require is_laid_out(places, plant)
 
+  claim shows_each_once(result, plant, stage, 0)
   claim every figure in result { is_figure(figure, plant, places, stage) }
+  claim every figure in result { is_attached(figure, result, plant) }
 
   var figures = List<Figure>()
   for at in reverse 0..plant.organs.size {
+    invariant shows_each_once(figures, plant, stage, at)
+
     if figure_of(at, stage, plant, places[at]) is some(figure) { figures.push(figure) }
+  }
+
+  prove every figure in figures { is_attached(figure, figures, plant) } by {
+    figure_is_attached(figure, figures, plant, places, stage)
   }
 
   figures
@@ -101,6 +162,12 @@ fn figure_of(at: Size, stage: Size, plant: Plant, place: Place) -> Figure? {
 
   claim if result is some(figure) {
     figure.organ == at and is_in_place(figure, place, plant, stage)
+  }
+
+  claim if result is some(figure) {
+    is_marked(figure, plant.organs[at], plant, stage)
+  } else {
+    not needs_body(plant.organs[at], stage) and not needs_scar(plant.organs[at], plant, stage)
   }
 
   organ = plant.organs[at]
