@@ -85,6 +85,15 @@ fn draw_plant(
 ) -> Band {
   proved require is_laid_out(places, plant)
 
+  // Each date is drawn in turn, and all from the one call whose claims keep the organs still.
+  claim growth.stages.calls.size == 1 and drawing.draw_stage.calls.size == plant.dates.size
+  claim before drawing.draw_stage(_, figures) {
+    any growth.stages(_, _) returned stages {
+      drawing.draw_stage.calls.size < stages.size
+        and identical(figures, stages[drawing.draw_stage.calls.size][..])
+    }
+  }
+
   panel_width = scale.panel_width
   soil = name_height + extent.top
   foot = (panel_width + extent.left - extent.right) / 2
