@@ -89,7 +89,7 @@ fn Model.kind(self, at: Size, date: Int) -> Text? {
   if @organs[at].listed[date] { @listed_kind(at, date) } else { @kind(at, date - 1) }
 }
 
-fn Model.order(self, at: Size) -> Int {
+pub fn Model.order(self, at: Size) -> Int {
   if @organs[at].parent is some(parent) { @order(parent) + 1 } else { 0 }
 }
 

@@ -1,3 +1,4 @@
+import vectors { vec2 }
 import ./helpers { one_date_plant, plant_from }
 import ./model { date_count }
 import ./viewer { Panel, panels_of }
@@ -31,7 +32,7 @@ fn marks(panel: Panel) -> List<Text> {
 
 test "each date marks what's new, flowering, unobserved and shed" {
   panels = panels_of(draw([plant_from(four_weeks)]))
-  expect panels.map(panel => panel.glow_count) == [0, 2, 0, 0]
+  expect panels.map(panel => panel.glows.size) == [0, 2, 0, 0]
   expect marks(panels[1]) == [
     "F: flower new: flower",
     "L: leaf unobserved: leaf",
@@ -80,6 +81,16 @@ test "each date has a tally up to the plant's highest order" {
   ]
 }
 
+test "bars have their order's color, and share one scale across plants" {
+  few = one_date_plant("paired", "main 1: stem A, stem B\nA 1: stem C")
+  many = one_date_plant("paired", List.filled_by(20, at => "main {at + 1}: stem S{at}\n").join(""))
+  expect panels_of(draw([few]))[0].bars == [("order-1", 16.0), ("order-2", 8.0)]
+
+  panels = panels_of(draw([few, many]))
+  expect panels[0].bars == [("order-1", 8.0), ("order-2", 4.0)]
+  expect panels[1].bars == [("order-1", 80.0)]
+}
+
 test "the picture has a key, and numbers each of the main stem's joints once" {
   svg = draw([one_date_plant("alternate", "main 2: bud A, bud B\nmain 40: leaf L")])
   expect [">flowering<", ">unobserved<", ">alternate leaves<", ">1<", ">2<", ">40<", ">3<"].map(
@@ -97,7 +108,7 @@ test "every mark and tally matches a model of the spec" (seed: u32, organ_count:
     expected = List.filled_by(organ_count, at => made_up.mark(at, date))
     expect List.filled_by(organ_count, at => panel.organ("o{at}")?.class) == expected
     expect panel.organs.size == expected.count(mark => mark is not none)
-    expect panel.glow_count == panel.organs.count(organ => organ.class.ends_with(" new"))
+    expect panel.glows.size == panel.organs.count(organ => organ.class.ends_with(" new"))
     expect panel.texts == ["2027-03-0{date + 1}"] + made_up.tally(date)
   }
 }
@@ -117,6 +128,60 @@ test "no organ moves or turns from date to date" (seed: u32, organ_count: OrganC
       } else {
         expect after.path.starts_with(internodes(before))
       }
+    }
+  }
+}
+
+// The picture's numbers are rounded to a tenth of a pixel, which the limits here allow for.
+test "a shoot grows the way that its bud pointed, and a cross is where its organ was" (
+  seed: u32,
+  organ_count: OrganCount,
+) {
+  panels = panels_of(draw([plant_from(model.make_up(seed, organ_count).notes(seed))]))
+  for at in 0..organ_count {
+    dates = panels.filter_map(panel => panel.organ("o{at}"))
+    (x, y) = dates[0].base() else panic("an organ begins as a scar")
+    direction = dates[0].direction()
+    for drawn in dates {
+      if drawn.base() is not none { expect (drawn.direction() - direction).length() < 0.01 }
+      if drawn.scar() is some(scar) {
+        expect (scar - vec2(x, y) - direction * 12.0).length() < 0.15
+      }
+    }
+  }
+}
+
+test "a plant stands at the same spot in each of its panels" (seed: u32, organ_count: OrganCount) {
+  panels = panels_of(draw([plant_from(model.make_up(seed, organ_count).notes(seed))]))
+  step = vec2(panels[1].foot.x - panels[0].foot.x, 0.0)
+  for date in 1..date_count {
+    expect panels[date].foot - panels[date - 1].foot == step
+    expect panels[date].ground_x == panels[0].ground_x
+  }
+}
+
+test "each organ has its kind's outline, its order's color, and its own glow" (
+  seed: u32,
+  organ_count: OrganCount,
+) {
+  made_up = model.make_up(seed, organ_count)
+  for panel in panels_of(draw([plant_from(made_up.notes(seed))])) {
+    for at in 0..organ_count {
+      drawn = panel.organ("o{at}") else continue
+      if drawn.base() is none { continue }
+      kind = drawn.class.cut(' ').0
+      if kind == "stem" {
+        // There are six colors, and higher orders go round the last four.
+        var color = made_up.order(at)
+        while color > 5 { color -= 4 }
+        expect drawn.color == "order-{color}"
+        expect at == 0 or drawn.title.contains(": order {made_up.order(at)} stem on ")
+      } else {
+        expect drawn.shapes[0] == kind
+      }
+
+      glow = if kind == "stem" { drawn.path } else { "{kind}_glow {drawn.transforms[0]}" }
+      if drawn.class.ends_with(" new") { expect panel.glows.has(glow) }
     }
   }
 }

@@ -9,11 +9,19 @@ pub data Drawn {
   shapes: List<Text> = [],      // the outlines that it uses, such as leaf or scar
   transforms: List<Text> = [],  // where each of those is put
   path: Text = "",              // a stem's line
+  color: Text = "",             // the class that gives a stem its order's color
 }
 
 pub fn Drawn.name(self) -> Str { @title.cut(':').0 }
 
-pub data Panel { organs: List<Drawn> = [], texts: List<Text> = [], glow_count: Int = 0, foot: Spot }
+pub data Panel {
+  organs: List<Drawn> = [],
+  texts: List<Text> = [],
+  glows: List<Text> = [],        // each one's line, or its outline and where that's put
+  bars: List<(Text, F64)> = [],  // each one's color and length
+  ground_x: F64 = 0.0,           // where the line of the soil begins, from the foot
+  foot: Spot,
+}
 
 pub fn Panel.organ(self, name: Str) -> Drawn? { @organs.first_where(organ => organ.name() == name) }
 
@@ -58,11 +66,20 @@ fn is_organ(class: Str) -> Bool { class.cut(' ').0 is "stem" | "leaf" | "bud" | 
 fn Panel.add(edit self, tag: html.Tag, is_in_organ: Bool) {
   class = tag.get("class") else ""
   shape = (tag.get("href") else "").trim_prefix("#")
-  if class == "glow" or shape.ends_with("_glow") { @glow_count += 1 }
+  if class == "glow" or shape.ends_with("_glow") {
+    if not @organs.is_empty() { panic("a glow is drawn over an organ") }
+    @glows.push(
+      if tag.get("d") is some(line) { "{line}" } else { "{shape} {tag.get("transform") else ""}" }
+    )
+  }
+
+  if tag.name == "rect" { @bars.push((class, numbers_in(tag.get("width") else "")[0])) }
+  if tag.name == "path" and class.is_empty() { @ground_x = numbers_in(tag.get("d") else "")[0] }
   if not is_in_organ { return }
   if is_organ(class) { @organs.push(Drawn { class }) }
 
   edit organ = @organs[@organs.size - 1]
+  if class.starts_with("order-") { organ.color = class }
   if class == "axis" { organ.path = tag.get("d") else panic("a stem has a line") }
   if tag.name == "use" {
     organ.shapes.push(shape)
@@ -84,6 +101,23 @@ pub fn Drawn.base(self) -> (F64, F64)? {
 }
 
 pub type Spot = Vec2<F64>
+
+// Returns which way an organ that isn't just a scar points, as a step of one pixel.
+pub fn Drawn.direction(self) -> Spot {
+  if @path.is_empty() {
+    angle = numbers_in(@transforms[0])[2].to_radians()
+    return vec2(angle.sin(), -angle.cos())
+  }
+
+  [x, y, next_x, next_y, ..] = numbers_in(@path) else panic("a stem has a curve")
+  step = vec2(next_x - x, next_y - y)
+  step * (1.0 / step.length())
+}
+
+pub fn Drawn.scar(self) -> Spot? {
+  numbers = numbers_in(@transforms[try @shapes.find("scar")])
+  vec2(numbers[0], numbers[1])
+}
 
 // Returns each of a stem's internodes as points along its curve, from the bottom up.
 pub fn Drawn.internodes(self) -> List<List<Spot>> {
