@@ -142,8 +142,6 @@ fn figures_on(stage: Size, plant: Plant, places: [Place]) -> List<Figure> {
 
   var figures = List<Figure>()
   for at in reverse 0..plant.organs.size {
-    invariant shows_each_once(figures, plant, stage, at)
-
     if figure_of(at, stage, plant, places[at]) is some(figure) { figures.push(figure) }
   }
 

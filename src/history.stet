@@ -265,7 +265,6 @@ fn connect(main: Str, sightings: Sightings, dates: [Date]) -> List<Organ> {
     spec before = organs
     for done, (name, joint) in borne {
       invariant organs.size == before.size + done
-      invariant every at, earlier in before { organs[at] == earlier }
       invariant every at in before.size..organs.size {
         organs[at].name == borne[at - before.size].0
       }

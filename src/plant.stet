@@ -123,7 +123,6 @@ fn imply_stems(edit organs: List<Organ>, stage_count: Size) {
   for at in reverse 0..organs.size {
     // Only earlier organs change from here on, so those that are done stay done.
     invariant stems_are_known_from(organs, stage_count, at)
-    invariant is_implied_by_organs(organs)
 
     base = organs[at].base else continue
     organs[base.stem].timeline = organs[base.stem].timeline.implied_by(organs[at].timeline)

@@ -88,7 +88,6 @@ pub fn stack(knots: [List<Knot>], plant: ProofOnly<Plant>) -> List<Row> {
   ]
   loop {
     invariant rows.size > 0 and every at, row in rows { is_row(row.nodes, at, knots, plant) }
-    invariant every at in 1..rows.size { is_joined(rows[at].nodes, rows[at - 1].nodes, plant) }
 
     nodes = nodes_above(rows[rows.size - 1].nodes, knots)
     proof next_row_is_right(rows[rows.size - 1].nodes, nodes, rows.size - 1, knots, plant)

@@ -183,7 +183,6 @@ fn seat_stem(children: [Child], arrangement: Arrangement, outward: Side) -> List
     invariant every at in start..sorted.size { reached <= sorted[at].joint }
     invariant seats_match(knots, sorted[..start])
     invariant seats_all(knots, sorted[..start])
-    invariant has_no_doubles(knots)
 
     joint = sorted[start].joint
     size = sorted[start..].find_where(child => child.joint != joint) else (sorted.size - start)
@@ -254,8 +253,6 @@ fn seat_joint(group: [Child], joint: Joint, sides: [Side]) -> List<Knot> {
     }
 
     invariant seats_match(knots, group[..at])
-    invariant seats_all(knots, group[..at])
-    invariant has_no_doubles(knots)
 
     edit rank = if child.is_leaf { leaves } else { others }
     knots.grow_to(rank / sides.size + 1, Knot { joint })

@@ -36,11 +36,7 @@ pub fn of(plant: Plant) -> Tallies {
 
   all = List.filled_by(plant.dates.size, stage => plant.tally(stage))
   var order_count: Size = 0
-  for stage, counts in all {
-    invariant every done in all[..stage] {
-      every order, count in done { order <= order_count or count == 0 }
-    }
-
+  for counts in all {
     invariant order_count == 0
       or any done in all { order_count < done.size and done[order_count] > 0 }
 

@@ -16,16 +16,6 @@ proof fn figure_is_attached(
 
   claim is_attached(figure, figures, plant)
 
-  base = plant.organs[figure.organ].base else return
   nothing_floats(plant, figure.organ, stage)
   organs_grow_from_stems(plant, figure.organ, stage)
-  prove needs_body(plant.organs[base.stem], stage)
-  stem = figures.first_where(each => each.organ == base.stem) else return
-  prove every step in 0..places[base.stem].knots.size {
-    if layout.sits_at(figure.organ, step, places, plant) {
-      has_borne(places[base.stem].knots[step], plant, stage)
-        and step < stem.bends.size
-        and stem.bends[step].point == figure.pose.point
-    }
-  }
 }

@@ -75,29 +75,10 @@ proof fn sightings_are_shown(all: [Sighting], sightings: Sightings, combined: Pl
 
   claim shows_all(combined, all) and shows_only(combined, all)
 
-  prove every sighting in all {
-    any at in 0..combined.organs.size {
-      any stage in 0..combined.dates.size { shows(combined, sighting, at, stage) }
-    }
-  } by {
-    if combined.organs.find_where(organ => organ.name == sighting.name) is some(at)
-        and combined.dates.find_where(date => date == sighting.date) is some(stage) {
-      prove shows(combined, sighting, at, stage)
-    }
-  }
-
   prove every at, organ in combined.organs {
     every stage, evidence in organ.timeline.stages {
       if evidence is :listed(_) {
         any sighting in all { shows(combined, sighting, at, stage) }
-      }
-    }
-  } by {
-    if sightings.get(organ.name) is some(seen) {
-      prove every sighting in seen {
-        all.has(sighting)
-          and sighting.name == organ.name
-          and grows_at(combined.organs, at, sighting.site)
       }
     }
   }

@@ -95,17 +95,6 @@ proof fn next_row_is_right(row: [Node], nodes: [Node], at: Int, knots: [List<Kno
     }
   }
 
-  prove every index, node in nodes {
-    every before in 0..index { nodes[before].stem != node.stem }
-  } by {
-    if nodes[before].stem == node.stem {
-      prove nodes[before].below == node.below
-      if node.fork is some(side) and nodes[before].fork is some(other_side) {
-        forks_once(row[node.below], side, node.stem, other_side, node.stem, knots, plant)
-      }
-    }
-  }
-
   prove every stem in 0..knots.size {
     if is_in_row(stem, at + 1, knots, plant) {
       any node in nodes { node.stem == stem }
@@ -130,7 +119,6 @@ proof fn shoot_starts(
 
   base = plant.organs[stem].base else return
   step = knots[base.stem].find_where(knot => knot.holds(stem)) else return
-  prove is_in_row(base.stem, at, knots, plant)
   below = row.find_where(node => node.stem == base.stem) else return
   seat = knots[base.stem][step].seats.first_where(each => each.organ == stem) else return
   prove forks(row[below], seat.side, stem, knots)
@@ -146,10 +134,10 @@ proof fn ends_below(stem: Int, nodes: [Node], at: Int, knots: [List<Knot>], plan
 
   claim foot_row(stem, knots, plant) + knots[stem].size < at
 
-  prove is_in_row(0, at, knots, plant) and nodes[0].stem == 0
-
   if plant.organs[stem].base is some(base) {
     ends_below(base.stem, nodes, at, knots, plant)
+
+    // So this stem's foot is below the row, and as it isn't in the row, its tip is too.
     prove not is_in_row(stem, at, knots, plant)
   }
 }
