@@ -113,3 +113,12 @@ test "the flattest internodes clear the nearest joints, and each other" {
     }
   }
 }
+
+test "a stem's tip stays within reach of its last joint, even with a glow" {
+  subject = one_date_plant("paired", "main 1: stem A, stem B\nA 1: stem C")
+  for stem in panels_of(sheet.draw([subject]))[0].organs {
+    [.., joint_x, joint_y, x, y] = viewer.numbers_in(stem.path) else panic("a stem has a tip")
+    expect vec2(x - joint_x, y - joint_y).length() + viewer.style_width(_ => true) / 2.0
+      <= F64(organ_reach)
+  }
+}

@@ -101,8 +101,17 @@ pub fn Model.mark(self, at: Size, date: Int) -> Text? {
   }
 
   if @is_standing(at, date) { return "{kind} unobserved" }
-  can_have_scar = if @organs[at].parent is some(parent) { @is_standing(parent, date) } else { true }
-  if can_have_scar or @is_standing(at, date - 1) { "{kind} shed" } else { none }
+  if @has_scar(at, date) or @has_body(at, date) { "{kind} shed" } else { none }
+}
+
+// A shed organ is still drawn on the first date that it's gone.
+pub fn Model.has_body(self, at: Size, date: Int) -> Bool {
+  @is_standing(at, date) or @is_standing(at, date - 1)
+}
+
+pub fn Model.has_scar(self, at: Size, date: Int) -> Bool {
+  is_shed = @was_there(at, 0, date) and not @is_standing(at, date)
+  is_shed and if @organs[at].parent is some(parent) { @is_standing(parent, date) } else { true }
 }
 
 pub fn Model.tally(self, date: Int) -> List<Text> {

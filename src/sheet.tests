@@ -110,6 +110,11 @@ test "every mark and tally matches a model of the spec" (seed: u32, organ_count:
     expect panel.organs.size == expected.count(mark => mark is not none)
     expect panel.glows.size == panel.organs.count(organ => organ.class.ends_with(" new"))
     expect panel.texts == ["2027-03-0{date + 1}"] + made_up.tally(date)
+    for at in 0..organ_count {
+      drawn = panel.organ("o{at}") else continue
+      expect (drawn.base() is not none) == made_up.has_body(at, date)
+      expect (drawn.scar() is not none) == made_up.has_scar(at, date)
+    }
   }
 }
 
