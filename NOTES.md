@@ -25,6 +25,7 @@
 - The notes don't say which side an organ is on. Alternate leaves change sides with each joint number, and a shoot's first leaf faces away from its parent.
 - Two leaves at one joint face each other even on an alternate plant, as seed leaves do.
 - At a joint, the first bud, flower or shoot to be seen sits above the first leaf, and so on. A joint with more than fits is drawn as a thick stretch of stem.
+- No internode leans more than 45 degrees, so joints are further apart in height where shoots have far to go sideways.
 - Up to five bare joints in a row are drawn. A longer run is shown as a break in the stem.
 - A shed branch fades with all that it bore, and from the next date leaves just one cross.
 - An organ can't be called `plant`, `leaves` or `date`, begin with `#`, or have a colon or a comma in its name.

@@ -1,5 +1,5 @@
-// Chooses what shows of a plant on each of its dates. This is the last step that knows which date
-// it is, so no later one can move an organ because of it.
+// Chooses what shows of a plant on each of its dates. The drawing is given these figures and
+// not the date, which keeps it from moving an organ as time goes on.
 part proofs/growth
 
 import ./layout { Place, Pose, is_laid_out }
