@@ -57,6 +57,11 @@ pub fn full_bar(all: [Tallies]) -> Size {
     }
   }
 
+  // It's no larger than it has to be, or bars would be too short to compare.
+  claim result == least_full_bar or any tallies in all {
+    any counts in tallies.stages { counts.has(result) }
+  }
+
   var most: Size = least_full_bar
   for tallies in all {
     for counts in tallies.stages {
