@@ -52,6 +52,16 @@ test "the notes are never overwritten, and bad notes leave an earlier picture al
   })
 }
 
+// This is what a shell makes of `-o week*`, when the picture's name has been forgotten.
+test "notes that only --out names aren't overwritten" with scenarios {
+  with_tool(() => {
+    write_file("week0", week_1)
+    result = run_command("-o week0 week1 week2")
+    expect read_file("week0") == week_1
+    expect result == refusal(2, "--out names one of the notes' files")
+  })
+}
+
 test "whatever fails, the saved picture is the old one or the new one" with scenarios {
   with_tool(() => {
     write_file("a.svg", "earlier")
