@@ -1,5 +1,6 @@
 // These tests run the real main on a simulated machine.
 import server/scenarios { CommandResult, check_all_or_nothing, read_file, run_command, write_file }
+import ./model
 
 const week_1 = "plant A\nleaves alternate\ndate 2027-03-01\nsoil: stem main\nmain 1: bud B1\n"
 const week_2 = "plant A\ndate 2027-03-08\nsoil: stem main\nmain 1: stem B1\nB1 1: leaf L1\n"
@@ -59,6 +60,32 @@ test "notes that only --out names aren't overwritten" with scenarios {
     result = run_command("-o week0 week1 week2")
     expect read_file("week0") == week_1
     expect result == refusal(2, "--out names one of the notes' files")
+  })
+}
+
+test "no notes are overwritten, whatever they're called, and even if they have mistakes" (
+  seed: u32,
+  above: Text,
+  below: List<u8>,
+  is_piped_in: Bool,
+  is_named_svg: Bool,
+) with scenarios {
+  with_tool(() => {
+    good = model.make_up(seed, 3).notes(seed)
+    name = if is_named_svg { "a.svg" } else { "a" }
+    kept = concat([above, "\n", good, below])
+    write_file(name, kept)
+    result = run_command(if is_piped_in { "-o {name}" } else { "week1 -o {name}" }, input: good)
+    expect scenarios.read_file_bytes(name) == kept
+    expect result == refusal(2, "--out names one of the notes' files")
+  })
+}
+
+test "an earlier picture is replaced" with scenarios {
+  with_tool(() => {
+    expect run_command("week1 -o a.svg") == CommandResult {}
+    expect run_command("week1 week2 -o a.svg") == CommandResult {}
+    expect read_file("a.svg") == run_command("week1 week2").stdout
   })
 }
 
