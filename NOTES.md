@@ -29,4 +29,5 @@
 - Up to five bare joints in a row are drawn. A longer run is shown as a break in the stem.
 - A shed branch fades with all that it bore, and from the next date leaves just one cross.
 - An organ can't be called `plant`, `leaves` or `date`, begin with `#`, or have a colon or a comma in its name.
-- Only the first mistake is reported, and then no picture is written. `--out` never replaces a file of notes.
+- Only the first mistake is reported, and then no picture is written.
+- `--out` never replaces a file of notes: one that the command reads, or any with a `plant` line. Nor does it replace a file that it can't read.

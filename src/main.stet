@@ -15,13 +15,15 @@ data Options {
 Options is cli.Cli { files as "FILE", out as "-o --out SVG" }
 
 // Saving the picture would destroy some of the notes.
-data OutIsInput {}
+data OutIsNotes {}
 
 fn read_plants(options: Options) -> List<Plant> {
+  if options.out is some(out) { spare_notes(out.path()) }
+
   var all = Notes {}
-  if options.files.is_empty() { all.read("stdin", decode("stdin", read_stdin(options.out))) }
+  if options.files.is_empty() { all.read("stdin", decode("stdin", io.read_stdin())) }
   for file in options.files {
-    if options.out is some(out) and io.is_same_file(file.path(), out.path()) { fail OutIsInput {} }
+    if options.out is some(out) and io.is_same_file(file.path(), out.path()) { fail OutIsNotes {} }
     name = "{file.text()}"
     all.read(name, decode(name, io.reader(file.path()).read_all()))
   }
@@ -29,13 +31,13 @@ fn read_plants(options: Options) -> List<Plant> {
   all.records.values().map(record => history.combine(record))
 }
 
-fn read_stdin(out: cli.File?) -> List<u8> {
-  file = io.open_stdin() else return io.read_stdin()
-  if out is some(named) and io.stat(named.path()) is some(stat) and stat.is_same_file(file.stat()) {
-    fail OutIsInput {}
+// Notes that this run doesn't read are at risk too, as in `-o week*` with the picture's name left
+// out. A pipe or a terminal isn't read, as it holds nothing to lose.
+fn spare_notes(out: Path) {
+  stat = io.stat(out) else return
+  if stat.kind is :file and stat.size > 0 and notes.names_a_plant(io.read(out).utf8_lossy()) {
+    fail OutIsNotes {}
   }
-
-  file.read_all()
 }
 
 fn decode(file: Str, bytes: [u8]) -> Text {
@@ -55,7 +57,7 @@ fn main() -> u8 {
   plants = read_plants(options) catch e {
     return match e {
       Mistake(mistake) => report(1, "{mistake.source}: {mistake.message}")
-      OutIsInput(_) => report(2, "--out names one of the notes' files")
+      OutIsNotes(_) => report(2, "--out names one of the notes' files")
       io.Error(error) => report(2, "{error}")
     }
   }

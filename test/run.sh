@@ -30,6 +30,12 @@ cat notes | "$PROGRAM" | cmp - saved.svg
 expect_exit 2 "$PROGRAM" -o notes < notes
 expect_text notes 'plant Pea'
 
+# Looking for notes in the output mustn't get in the way of a stream.
+"$PROGRAM" notes -o /dev/stdout | cmp - saved.svg
+echo earlier > log
+"$PROGRAM" notes -o /dev/stdout >> log
+tail -n +2 log | cmp - saved.svg
+
 expect_exit 2 "$PROGRAM" missing
 expect_text err 'no such file or folder'
 
