@@ -42,6 +42,15 @@ test "a plant goes on in another file, which has to name it" {
   expect notes.read("last", "date 2027-03-15") fails Mistake { .. }
 }
 
+test "a plant isn't split in two by an extra space in its name" {
+  expect read("plant Pea 1\nplant Pea  1").records.keys() == ["Pea 1"]
+}
+
+test "a comment doesn't swallow the lines after a carriage return" {
+  record = read("{heading}# Week 2\rdate 2027-03-08\rsoil: stem main\r").records.values()[0]
+  expect record.sightings.map(seen => (seen.date, seen.source.line)) == [(march(8), 5)]
+}
+
 test "a date doesn't carry over to the next plant" {
   expect complaint("{heading}plant B\nsoil: stem main") == "n:4: expected `date YYYY-MM-DD` first"
 }

@@ -70,6 +70,13 @@ test "names can't break the picture" {
   expect panels_of(svg)[0].organs[0].name() == "</title>"
 }
 
+test "a name that's typed another way, but looks the same, isn't shed" {
+  typed = each("é1\u{a0}", "\u{200b}é1", "e\u{301}1", "é1\u{1a}")
+  next_week = "date 2027-03-08\nsoil: stem main\nmain 1: leaf {typed}"
+  panels = panels_of(draw([one_date_plant("paired", "main 1: leaf é1\n{next_week}")]))
+  expect marks(panels[1]) == ["main: stem seen: joint", "é1: leaf seen: leaf"]
+}
+
 test "each date has a tally up to the plant's highest order" {
   svg = draw([plant_from("{four_weeks}\nT 1: stem U"), one_date_plant("paired", "main 1: bud B")])
   expect panels_of(svg).map(panel => panel.texts.join(" ")) == [
