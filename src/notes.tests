@@ -1,4 +1,6 @@
+import random
 import ./helpers { march }
+import ./model
 
 fn read(text: Str) -> Notes {
   var notes = Notes {}
@@ -87,4 +89,58 @@ test "a joint is a whole number from 1 up" {
 test "a name that would hide its stem's lines is refused" {
   name = each("plant", "date", "leaves", "#1", "a:b")
   expect complaint("{heading}soil: stem {name}") == "n:3: an organ can't be called `{name}`"
+}
+
+const spaces: List<Text> = [" ", "  ", "\t", "\u{a0}", "\u{2009}", "\u{202f}", "\u{3000}"]
+
+const line_ends: List<Text> = [
+  "\n",
+  "\r\n",
+  "\r",
+  "\u{b}",
+  "\u{c}",
+  "\u{85}",
+  "\u{2028}",
+  "\u{2029}",
+]
+
+const unseen: List<Text> = [
+  "\u{0}",
+  "\u{1a}",
+  "\u{ad}",
+  "\u{200b}",
+  "\u{200d}",
+  "\u{200e}",
+  "\u{fe0f}",
+  "\u{feff}",
+]
+
+// Returns text that a reader couldn't tell from this, but for the width of its spaces.
+fn retyped(text: Str, seed: u32) -> Text {
+  var rng = random.new(seed), typed = ""
+  for letter in text.chars {
+    space = spaces[rng.below(spaces.size)]
+    hidden = if rng.below(8) == 0 { unseen[rng.below(unseen.size)] } else { "" }
+    typed.add(match letter {
+      ' ' => "{space}{hidden}"
+      '\n' => "{space}{hidden}{line_ends[rng.below(line_ends.size)]}{space}"
+      'ö' if rng.below(2) == 0 => "o{hidden}\u{308}"
+      else => "{hidden}{letter}"
+    })
+  }
+
+  typed
+}
+
+test "notes that look the same mean the same" (seed: u32) {
+  var tidy = "# Bench 4\n{model.make_up(seed, 5).notes(seed)}".replace("plant A", "plant Möhre 1")
+  for number in 0..5 { tidy = tidy.replace("o{number}", "ö{number}") }
+  expect read(retyped(tidy, seed)) == read(tidy)
+  expect names_a_plant(retyped(tidy, seed))
+}
+
+test "names that look different stay different" {
+  names: List<Text> = ["e1", "E1", "é1", "è1", "e¹", "e-1", "e01", "葉1"]
+  record = read("{heading}main 1: leaf {names.join(", leaf ")}").records.values()[0]
+  expect record.sightings.map(seen => seen.name) == names
 }
