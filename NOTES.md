@@ -28,6 +28,7 @@
 - No internode leans more than 45 degrees, so joints are further apart in height where shoots have far to go sideways.
 - Up to five bare joints in a row are drawn. A longer run is shown as a break in the stem.
 - A shed branch fades with all that it bore, and from the next date leaves just one cross.
+- Notes are read as they look. Any run of spaces, of any kind, is one space, and any kind of line break ends a line. Invisible characters are dropped, even from a plant's title, and it doesn't matter how an accent was typed. Capitals do matter.
 - An organ can't be called `plant`, `leaves` or `date`, begin with `#`, or have a colon or a comma in its name.
 - Only the first mistake is reported, and then no picture is written.
 - `--out` never replaces a file of notes: one that the command reads, or any with a `plant` line. Nor does it replace a file that it can't read.

@@ -2,6 +2,7 @@ import cli
 import io
 import system
 import ./history
+import ./lines
 import ./notes { Mistake, Notes }
 import ./plant { Plant }
 import ./sheet
@@ -42,9 +43,10 @@ fn spare_notes(out: Path) {
 
 fn decode(file: Str, bytes: [u8]) -> Text {
   bytes.utf8() else {
-    index = bytes.split('\n').list().find_where(line => line.utf8() is none)
-      else panic("a bad byte is in some line")
-    fail Mistake { source: notes.Source { file, line: index + 1 }, message: "this isn't UTF-8" }
+    var good = 0
+    while bytes.decode_char(good) is some((_, size)) { good += size }
+    line = lines.as_seen(bytes[..good].utf8_lossy()).size
+    fail Mistake { source: notes.Source { file, line }, message: "this isn't UTF-8" }
   }
 }
 

@@ -27,6 +27,8 @@ test "bad notes exit with 1, and a file that can't be read with 2" with scenario
     expect run_command("", input: "\nplant") == refusal(1, "stdin:2: the plant needs a name")
     expect run_command("", input: concat(["plant A\n", [0xff]]))
       == refusal(1, "stdin:2: this isn't UTF-8")
+    expect run_command("", input: concat(["plant é\r\r# ", [0x8e], "\r\r"]))
+      == refusal(1, "stdin:3: this isn't UTF-8")
     expect run_command("week1 week3") == refusal(2, "\"week3\": no such file or folder")
   })
 }

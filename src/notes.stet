@@ -1,6 +1,7 @@
 // Reads the greenhouse's notes, and gathers what they say about each plant. Whether one date's list
 // agrees with another's is checked later, once all of the files have been read.
 import time { Date }
+import ./lines
 
 pub type Kind = stem | leaf | bud | flower
 pub type Arrangement = alternate | paired
@@ -38,12 +39,11 @@ pub data Notes { records: Map<Text, Record> = Map() }
 // Adds one file's notes. A plant may go on from an earlier file, but each file has to name it.
 pub fn Notes.read(edit self, file: Str, text: Str) {
   var plant: Text? = none, date: Date? = none
-  for index, raw_line in text.trim_prefix("\u{feff}").lines() {
+  for index, line in lines.as_seen(text) {
     invariant if date is some(day) and plant is some(name) and @records.get(name) is some(record) {
       record.dates.has(day)
     }
 
-    line = raw_line.trim()
     if line.is_empty() or line.starts_with("#") { continue }
     source = Source { file, line: index + 1 }
     keyword = line.words().first() else panic("the line isn't blank")
@@ -77,7 +77,7 @@ pub fn Notes.read(edit self, file: Str, text: Str) {
 
 // Tells notes from other text, even if they have mistakes.
 pub fn names_a_plant(text: Str) -> Bool {
-  text.lines().any(line => line.words().first() == "plant")
+  lines.as_seen(text).any(line => line.words().first() == "plant")
 }
 
 fn Record.set_arrangement(edit self, word: Str, source: Source) {

@@ -65,7 +65,9 @@ test "joints that are left out show as a break, and a crowded joint as a swellin
 }
 
 test "names can't break the picture" {
-  svg = draw([plant_from("plant <b>&\u{1}\nleaves paired\ndate 2027-03-01\nsoil: stem </title>")])
+  svg = draw([
+    plant_from("plant <b>&\u{1}\u{ffff}\nleaves paired\ndate 2027-03-01\nsoil: stem </title>"),
+  ])
   expect svg.contains(">&lt;b&gt;&amp;\u{fffd} <tspan")
   expect panels_of(svg)[0].organs[0].name() == "</title>"
 }
