@@ -122,3 +122,32 @@ test "a stem's tip stays within reach of its last joint, even with a glow" {
       <= F64(organ_reach)
   }
 }
+
+// Returns where an organ's cross is, or would be. That's also the widest part of a bud.
+fn middle(organ: viewer.Drawn) -> Spot {
+  organ.scar() else {
+    (x, y) = organ.base() else panic("an organ has a body or a cross")
+    vec2(x, y) + organ.direction() * scar_distance
+  }
+}
+
+// A bud and a cross are both about this wide, so two that are any closer run together.
+const bud_width = 8.0
+
+test "two buds that will be a narrow fork don't look like one" {
+  subject = one_date_plant(
+    "paired",
+    """
+      main 1: stem A, stem B
+      A 1: stem C, stem D
+      A 2: stem I, stem J
+      C 1: bud E, bud F
+      D 1: stem G, stem H
+      date 2027-03-08
+      C 1: stem E, stem F
+      """,
+  )
+
+  buds = panels_of(sheet.draw([subject]))[0].organs.filter(organ => organ.shapes == ["bud"])
+  expect (middle(buds[0]) - middle(buds[1])).length() >= bud_width
+}
