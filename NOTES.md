@@ -13,7 +13,7 @@
 2. Organs are drawn along each stem in the order of their recorded joints.
 3. An organ that's seen later is never marked shed, and nothing that's still there hangs from a shed stem.
 4. A side branch's order is exactly one more than its parent's, and the tally counts each standing branch once.
-5. Shoots never cross, and no organ covers one at another joint.
+5. Shoots never cross, no organ covers one at another joint, and none hides one at its own.
 6. Notes that contradict each other are refused with the line at fault. No organ is dropped or moved to make them fit.
 
 ## Other rules
@@ -25,6 +25,7 @@
 - The notes don't say which side an organ is on. Alternate leaves change sides with each joint number, and a shoot's first leaf faces away from its parent.
 - Two leaves at one joint face each other even on an alternate plant, as seed leaves do.
 - At a joint, the first bud, flower or shoot to be seen sits above the first leaf, and so on. A joint with more than fits is drawn as a thick stretch of stem.
+- A shoot, and the bud that it grows from, set out at least 22 degrees from their stem.
 - No internode leans more than 45 degrees, so joints are further apart in height where shoots have far to go sideways.
 - Up to five bare joints in a row are drawn. A longer run is shown as a break in the stem.
 - A shed branch fades with all that it bore, and from the next date leaves just one cross.

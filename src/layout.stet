@@ -5,7 +5,7 @@ part proofs/layout
 import ./canopy { Level, spacing }
 import ./plant { Plant }
 import ./rows { Row, foot_row }
-import ./seating { Knot, Seat, is_seated }
+import ./seating { Knot, Seat, Side, is_seated }
 
 // How far an organ turns from its stem. A bud sits in the axil, between the stem and the leaf.
 const leaf_turn = 80.0
@@ -13,6 +13,13 @@ const bud_turn = 33.0
 
 // How far a leaf turns from a shoot in its axil.
 const leaf_turn_from_shoot = 44.0
+
+// A shoot sets out at least this far from its stem, even if it then has to run close beside it.
+// Otherwise the buds or the crosses on the two sides of a narrow fork would hide each other.
+const least_shoot_turn = 22.0
+
+// No stem heads further from upright than an internode may lean.
+const steepest = 45.0
 
 pub data Point { x: Int, y: Int }
 pub data Pose { point: Point, angle: F64 }
@@ -127,8 +134,7 @@ pub fn midway(from: Point, to: Point) -> Pose {
   Pose { point: Point { x: (from.x + to.x) / 2, y: (from.y + to.y) / 2 }, angle: bearing(from, to) }
 }
 
-// At each knot, a stem heads halfway between the internode below it and the one above. At a fork it
-// heads straight up the one above, or it could swing across a shoot that leaves close beside it.
+// Between forks, a stem heads halfway between the internode below a knot and the one above.
 fn bends_along(stem: Size, knots: [List<Knot>], paths: [List<Point>]) -> List<Pose> {
   claim result.size == knots[stem].size
   claim every step, bend in result {
@@ -141,23 +147,52 @@ fn bends_along(stem: Size, knots: [List<Knot>], paths: [List<Point>]) -> List<Po
     point = path[step + 1]
     arriving = bearing(path[step], point)
     leaving = if path.get(step + 2) is some(next) { bearing(point, next) } else { arriving }
-    is_fork = knot.seats.any(seat => not knots[seat.organ].is_empty())
-    bends.push(Pose { point, angle: if is_fork { leaving } else { (arriving + leaving) / 2.0 } })
+    left = shoot_bearing(knot, :left, paths)
+    right = shoot_bearing(knot, :right, paths)
+    angle = if left is none and right is none {
+      (arriving + leaving) / 2.0
+    } else {
+      heading_at_fork(leaving, left, right)
+    }
+
+    bends.push(Pose { point, angle })
   }
 
   bends
 }
 
-// A bud that will grow into a shoot already points the way that the shoot will go.
-fn angle_of(seat: Seat, knot: Knot, heading: F64, paths: [List<Point>]) -> F64 {
-  sign = F64(seat.side.sign)
-  for other in knot.seats {
-    [base, first, ..] = paths[other.organ] else continue
-    if other.side != seat.side { continue }
-    return bearing(base, first) + if seat.is_leaf { sign * leaf_turn_from_shoot } else { 0.0 }
+// Returns the way to the first knot of the shoot on this side, if there's ever one.
+fn shoot_bearing(knot: Knot, side: Side, paths: [List<Point>]) -> F64? {
+  for seat in knot.seats {
+    [base, first, ..] = paths[seat.organ] else continue
+    if seat.side == side { return bearing(base, first) }
   }
 
-  heading + sign * if seat.is_leaf { leaf_turn } else { bud_turn }
+  none
+}
+
+// At a fork, a stem heads up the internode above and between its shoots, or it could swing across
+// one. It straightens as far as it must for them to turn away without leaning too far.
+fn heading_at_fork(leaving: F64, left: F64?, right: F64?) -> F64 {
+  var heading = min(max(leaving, left else leaving), right else steepest)
+  if left is not none { heading = max(heading, least_shoot_turn - steepest) }
+  if right is not none { heading = min(heading, steepest - least_shoot_turn) }
+  heading
+}
+
+// A bud that will grow into a shoot already points the way that the shoot will set out.
+fn angle_of(seat: Seat, knot: Knot, heading: F64, paths: [List<Point>]) -> F64 {
+  sign = F64(seat.side.sign)
+  turn = if shoot_bearing(knot, seat.side, paths) is some(shoot) {
+    shoot_turn = max(sign * (shoot - heading), least_shoot_turn)
+    if seat.is_leaf { shoot_turn + leaf_turn_from_shoot } else { shoot_turn }
+  } else if seat.is_leaf {
+    leaf_turn
+  } else {
+    bud_turn
+  }
+
+  heading + sign * turn
 }
 
 // Of two organs on one stem, the one that was recorded at the higher joint is higher.
