@@ -64,6 +64,11 @@ test "joints that are left out show as a break, and a crowded joint as a swellin
   expect svg.count("class=\"swelling\"") == 2  // The other is in the key.
 }
 
+test "a stem that's still bare doesn't show joints that it only grows later" {
+  panels = panels_of(draw([one_date_plant("alternate", "date 2027-03-08\nmain 40: leaf L")]))
+  expect panels[0].organ("main")?.shapes == ["joint"]
+}
+
 test "names can't break the picture" {
   svg = draw([
     plant_from("plant <b>&\u{1}\u{ffff}\nleaves paired\ndate 2027-03-01\nsoil: stem </title>"),
