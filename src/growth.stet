@@ -30,6 +30,20 @@ spec fn holds_still(earlier: Figure, later: Figure) -> Bool {
     }
 }
 
+// Past its first, a stem only shows a joint once something has been known there or higher up.
+spec fn is_no_longer_than_known(stem: Figure, plant: Plant, stage: Int) -> Bool {
+  if stem.kind is :stem {
+    every knot in stem.knots {
+      knot.joint == 1 or any organ in plant.organs {
+        organ.base is some(base)
+          and base.stem == stem.organ
+          and base.joint >= knot.joint
+          and organ.timeline.is_known_in(0, stage + 1)
+      }
+    }
+  }
+}
+
 // Returns the figures for each date, from the tips down.
 pub fn stages(plant: Plant, places: [Place]) -> List<List<Figure>> {
   from places
@@ -44,6 +58,10 @@ pub fn stages(plant: Plant, places: [Place]) -> List<List<Figure>> {
   claim every stage, figures in result { shows_each_once(figures, plant, stage, 0) }
   claim every figures in result {
     every figure in figures { is_attached(figure, figures, plant) }
+  }
+
+  claim every stage, figures in result {
+    every figure in figures { is_no_longer_than_known(figure, plant, stage) }
   }
 
   claim every later in 0..result.size {
