@@ -27,7 +27,7 @@
 - At a joint, the first bud, flower or shoot to be seen sits above the first leaf, and so on. A joint with more than fits is drawn as a thick stretch of stem.
 - A shoot, and the bud that it grows from, set out at least 22 degrees from their stem.
 - No internode leans more than 45 degrees, so joints are further apart in height where shoots have far to go sideways.
-- Up to five bare joints in a row are drawn. A longer run is shown as a break in the stem.
+- Up to five bare joints in a row are drawn. A longer run is shown as a break in the stem. A stem's first joint is always drawn, and a bare stem ends there.
 - A shed branch fades with all that it bore, and from the next date leaves just one cross.
 - Notes are read as they look. Any run of spaces, of any kind, is one space, and any kind of line break ends a line. Invisible characters are dropped, even from a plant's title, and it doesn't matter how an accent was typed. Capitals do matter.
 - An organ can't be called `plant`, `leaves` or `date`, begin with `#`, or have a colon or a comma in its name.

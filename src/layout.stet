@@ -52,6 +52,8 @@ pub spec fn is_laid_out(places: [Place], plant: Plant) -> Bool {
         and place.knots.is_empty()
           == (plant.organs[at].timeline.kind(plant.dates.size - 1) != :stem)
         and seating.is_rising(place.knots)
+        and seating.starts_at_first_joint(place.knots)
+        and seating.seats_are_own(place.knots, at, plant)
         and every step, bend in place.bends {
           bend.point.y >= place.pose.point.y + spacing
             and every lower in 0..step { bend.point.y >= place.bends[lower].point.y + spacing }

@@ -40,6 +40,7 @@ pub spec fn is_seated(knots: [List<Knot>], plant: Plant) -> Bool {
   knots.size == plant.organs.size and every at, organ in plant.organs {
     knots[at].is_empty() == (organ.timeline.kind(plant.dates.size - 1) != :stem)
       and is_rising(knots[at])
+      and starts_at_first_joint(knots[at])
       and has_no_doubles(knots[at])
       and seats_are_own(knots[at], at, plant)
       and if organ.base is some(base) {
@@ -62,6 +63,7 @@ pub fn seat_organs(plant: Plant) -> List<List<Knot>> {
       if plant.organs[done].timeline.kind(plant.dates.size - 1) == :stem {
         not knots[done].is_empty()
           and is_rising(knots[done])
+          and starts_at_first_joint(knots[done])
           and has_no_doubles(knots[done])
           and seats_are_own(knots[done], done, plant)
           and seats_all(knots[done], children[done])
@@ -169,11 +171,13 @@ pub spec fn is_rising(knots: [Knot]) -> Bool {
   }
 }
 
+pub spec fn starts_at_first_joint(knots: [Knot]) -> Bool { knots.is_empty() or knots[0].joint == 1 }
+
 // `outward` is the side that faces away from the stem's parent.
 fn seat_stem(children: [Child], arrangement: Arrangement, outward: Side) -> List<Knot> {
   proved require are_distinct(children)
 
-  claim is_rising(result) and seats_match(result, children)
+  claim is_rising(result) and starts_at_first_joint(result) and seats_match(result, children)
   claim seats_all(result, children) and has_no_doubles(result) and not result.is_empty()
 
   sorted = children.sorted_by(child => child.joint)
@@ -193,7 +197,8 @@ fn seat_stem(children: [Child], arrangement: Arrangement, outward: Side) -> List
     start += size
   }
 
-  if knots.is_empty() { [Knot { joint: 1 }] } else { knots }
+  // A stem goes to its first knot even while it's bare, so that can't be a joint from later on.
+  if knots.first()?.joint == 1 { knots } else { [Knot { joint: 1 }] + knots }
 }
 
 // Returns a knot for each joint between these two, unless there are too many.

@@ -49,7 +49,7 @@ test "a crowded joint takes more knots" {
 test "a long run of bare joints is left out" {
   expect seated("alternate", "main 6: leaf A") == "(1) (2) (3) (4) (5) (6)A"
   expect seated("alternate", "main 7: leaf A\nmain 9223372036854775807: leaf B")
-    == "A(7) B(9223372036854775807)"
+    == "(1) A(7) B(9223372036854775807)"
 }
 
 test "a bare stem has one knot, and a leaf has none" {

@@ -60,7 +60,7 @@ test "a stem grows with its organs, and what's still to come isn't drawn" {
 
 test "joints that are left out show as a break, and a crowded joint as a swelling" {
   svg = draw([one_date_plant("alternate", "main 40: bud A, bud B")])
-  expect panels_of(svg)[0].organ("main")?.shapes == ["gap", "joint", "joint"]
+  expect panels_of(svg)[0].organ("main")?.shapes == ["gap", "joint", "joint", "joint"]
   expect svg.count("class=\"swelling\"") == 2  // The other is in the key.
 }
 
