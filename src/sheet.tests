@@ -43,6 +43,14 @@ test "each date marks what's new, flowering, unobserved and shed" {
   ]
 }
 
+test "a new branch is marked new, even if its first list only has what grows on it" {
+  lists = "main 1: bud B\ndate 2027-03-08\nB 1: leaf L\ndate 2027-03-15\nmain 1: stem B"
+  panels = panels_of(draw([one_date_plant("alternate", lists)]))
+  expect panels.map(panel => panel.organ("B")?.class)
+    == ["bud seen", "stem unobserved new", "stem seen"]
+  expect panels[1].glows.has(panels[1].organ("B")?.path else "")
+}
+
 test "a shed branch fades for one date, and then leaves one scar" {
   panels = panels_of(draw([plant_from(four_weeks)]))
   expect marks(panels[2]).has("S: stem shed: joint scar")
