@@ -58,7 +58,13 @@ pub fn Timeline.is_new(self, stage: Size) -> Bool {
   require stage < @stages.size
 
   claim if result { stage > 0 and @stages[stage] is :listed(_) }
-  claim if stage > 0 and @stages[stage] is :listed(_) and not @is_known_in(0, stage) { result }
+
+  // Nothing joins the picture unmarked, and no bud turns into a branch unmarked.
+  claim if stage > 0 and @status(stage - 1) is :to_come and @status(stage) is not :to_come {
+    result
+  }
+
+  claim if stage > 0 and @stages[stage] is :implied { result == (@kind(stage - 1) != :stem) }
 
   // One that was known before is new exactly when its kind has changed since, whatever the gap.
   claim every last in 0..stage {
