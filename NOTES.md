@@ -21,7 +21,7 @@
 - Each plant has its own dates. A date with nothing under it means that nothing was seen.
 - Two lists for the same plant and date are joined, and an organ that's in both is refused.
 - Only a bud changes its kind, and never into a leaf. A flower that drops is shed.
-- Only a listed organ is marked new. A stem that's first known from what grows on it is unobserved then, and isn't new when it's listed later.
+- A stem that's first known from what grows on it is both new and unobserved then, and isn't new again when it's listed.
 - The notes don't say which side an organ is on. Alternate leaves change sides with each joint number, and a shoot's first leaf faces away from its parent.
 - Two leaves at one joint face each other even on an alternate plant, as seed leaves do.
 - At a joint, the first bud, flower or shoot to be seen sits above the first leaf, and so on. A joint with more than fits is drawn as a thick stretch of stem.

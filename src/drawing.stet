@@ -40,13 +40,19 @@ pub fn draw_stage(plant: Plant, figures: [Figure]) -> Html {
     scar: Html = if figure.has_scar { draw_scar(figure.pose) } else { "" }
     if figure.is_new { glows.push(outline.glow) }
 
-    state = if figure.is_new { "new" } else { figure.status.name }
+    state = state_of(figure)
     title = caption(plant, figure.organ, figure.kind, state)
     edit layer = if figure.kind is :stem { stems } else { others }
     layer.push("<g class=\"{figure.kind.name} {state}\"><title>{title}</title>{body}{scar}</g>\n")
   }
 
   "{glows}\n{stems}{others}"
+}
+
+// A stem can be both new and unobserved, if it's first known from what grows on it.
+fn state_of(figure: Figure) -> Text {
+  if not figure.is_new { return "{figure.status.name}" }
+  if figure.status is :seen { "new" } else { "{figure.status.name} new" }
 }
 
 // Says what an organ is, for a viewer to show under the pointer.

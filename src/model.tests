@@ -96,11 +96,15 @@ pub fn Model.order(self, at: Size) -> Int {
 // Returns an organ's kind and mark, or none if it isn't drawn.
 pub fn Model.mark(self, at: Size, date: Int) -> Text? {
   kind = try @kind(at, date)
+  is_new = date > 0 and @kind(at, date - 1) != kind
   if @organs[at].listed[date] {
-    return if date > 0 and @kind(at, date - 1) != kind { "{kind} new" } else { "{kind} seen" }
+    return if is_new { "{kind} new" } else { "{kind} seen" }
   }
 
-  if @is_standing(at, date) { return "{kind} unobserved" }
+  if @is_standing(at, date) {
+    return if is_new { "{kind} unobserved new" } else { "{kind} unobserved" }
+  }
+
   if @has_scar(at, date) or @has_body(at, date) { "{kind} shed" } else { none }
 }
 

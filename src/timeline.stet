@@ -52,12 +52,12 @@ pub fn Timeline.kind(self, stage: Size) -> Kind? {
   }
 }
 
-// An organ is new when it's first seen, and again when a bud opens into a stem or a flower. The
-// first date has nothing to compare with.
+// An organ is new when it's first known to be there, and again when a bud opens into a stem or a
+// flower. The first date has nothing to compare with.
 pub fn Timeline.is_new(self, stage: Size) -> Bool {
   require stage < @stages.size
 
-  claim if result { stage > 0 and @stages[stage] is :listed(_) }
+  claim if result { stage > 0 and @stages[stage] is not :missing }
 
   // Nothing joins the picture unmarked, and no bud turns into a branch unmarked.
   claim if stage > 0 and @status(stage - 1) is :to_come and @status(stage) is not :to_come {
@@ -74,7 +74,7 @@ pub fn Timeline.is_new(self, stage: Size) -> Bool {
     }
   }
 
-  stage > 0 and @stages[stage] is :listed(kind) and @kind(stage - 1) != kind
+  stage > 0 and @kind(stage) != @kind(stage - 1)
 }
 
 pub fn Timeline.is_newly_shed(self, stage: Size) -> Bool {

@@ -30,7 +30,9 @@ test "an organ is new when it appears or opens, but not on the first date or whe
   expect new_stages(".bbff") == [1, 3]
   expect new_stages("b.s") == [2]
   expect new_stages("l.l").is_empty()
-  expect new_stages(".is").is_empty()
+  expect new_stages(".is") == [1]
+  expect new_stages("bii") == [1]
+  expect new_stages("s.is").is_empty()
 }
 
 test "an organ is newly shed on one date only" {
