@@ -15,7 +15,7 @@ text { font-family: Helvetica, Arial, sans-serif; font-size: 14px; fill: #33302a
 .bud { fill: #2f5d34; stroke: #2f5d34 }
 .flower { fill: #ec5f9b; stroke: #a12560 }
 .unobserved { fill: #ffffff; stroke: #4d6275; stroke-dasharray: 2.5 1.5 }
-.unobserved .axis { stroke-dasharray: 7 6; stroke-linecap: butt }
+.unobserved .axis, .unobserved .swelling { stroke-dasharray: 7 6; stroke-linecap: butt }
 .shed { fill: #f3e4d3; stroke: #d6b592 }
 .shed .axis, .shed .swelling { stroke: #e2c9ac }
 .stem { stroke-dasharray: none }
