@@ -21,6 +21,17 @@ test "notes come from files or from standard input" with scenarios {
   })
 }
 
+test "plants are drawn in the order of the notes, each under its own heading" with scenarios {
+  with_tool(() => {
+    other = "plant Z\nleaves paired\ndate 2027-04-01\nsoil: stem main\n"
+    svg = run_command("", input: "{other}{week_1}").stdout
+    texts = svg.split('>').map(piece => piece.cut('<').0.trim())
+    expect texts.filter(
+      text => text is "A" | "Z" or text.ends_with(" leaves") or text.starts_with("2027")
+    ) == ["Z", "paired leaves", "2027-04-01", "A", "alternate leaves", "2027-03-01"]
+  })
+}
+
 test "bad notes exit with 1, and a file that can't be read with 2" with scenarios {
   with_tool(() => {
     expect run_command("", input: "# nothing yet") == refusal(1, "the notes have no plants")

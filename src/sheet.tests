@@ -255,3 +255,52 @@ test "stages go across and plants go down, apart and inside the picture" (
     }
   }
 }
+
+test "an organ's caption gives its own stem and joint" (seed: u32, organ_count: OrganCount) {
+  made_up = model.make_up(seed, organ_count)
+  for panel in panels_of(draw([plant_from(made_up.notes(seed))])) {
+    for at, organ in made_up.organs {
+      parent = organ.parent else continue
+      drawn = panel.organ("o{at}") else continue
+      (kind, some(state)) = drawn.class.cut(' ') else panic("a class has a kind and a mark")
+      expect drawn.title.ends_with(" {kind} on o{parent} {organ.joint}, {state}")
+    }
+  }
+}
+
+test "a stem has a dot at each joint" (seed: u32, organ_count: OrganCount) {
+  for panel in panels_of(draw([plant_from(model.make_up(seed, organ_count).notes(seed))])) {
+    for stem in panel.organs {
+      curves = stem.internodes()
+      expect stem.spots_of("joint") == curves.map(curve => curve[curve.size - 1])
+    }
+  }
+}
+
+test "there's a break wherever a joint is left out, and nowhere else" {
+  upper = each(2..12)
+  subject = one_date_plant("alternate", "main 1: leaf A\nmain {upper}: leaf B")
+  main = panels_of(draw([subject]))[0].organ("main") else panic("it's drawn")
+  expect (main.spots_of("joint").size, main.spots_of("gap").size)
+    == if upper <= 7 { (upper, 0) } else { (2, 1) }
+}
+
+test "each numbered line goes through that joint of the main stem" {
+  svg = draw([
+    one_date_plant("paired", "main 1: stem A\nA 1: stem B\nmain 2: stem C\nmain 9: bud D"),
+  ])
+  soil = viewer.numbers_in(svg.cut_text("class=\"stage\"").1 else "")[1]
+  (name, joint) = each(("A", 1), ("C", 2), ("D", 9))
+  (_, y) = panels_of(svg)[0].organ(name)?.base() else panic("it's drawn")
+  line = svg.lines().first_where(each => each.ends_with(">{joint}</text>") and each.contains("M0 "))
+  expect (line else "").starts_with("<path d=\"M0 {soil + y}H")
+}
+
+test "a tall tally has room above the next plant, and above the picture's edge" {
+  deep = one_date_plant("paired", "main 1: stem A\nA 1: stem B\nB 1: stem C\nC 1: stem D")
+  svg = draw([deep])
+  height = viewer.numbers_in(svg.cut_text("height=").1 else "")[0]
+  last = svg.lines().first_where(line => line.contains(">order 4:<")) else panic("it's tallied")
+  baseline = viewer.numbers_in(last.cut_text(" y=").1 else "")[0]
+  expect panels_of(svg)[0].foot.y + baseline + F64(margin) <= height
+}

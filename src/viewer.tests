@@ -119,6 +119,16 @@ pub fn Drawn.scar(self) -> Spot? {
   vec2(numbers[0], numbers[1])
 }
 
+pub fn Drawn.spots_of(self, shape: Str) -> List<Spot> {
+  var spots = List<Spot>()
+  for at, each in @shapes {
+    numbers = numbers_in(@transforms[at])
+    if each == shape { spots.push(vec2(numbers[0], numbers[1])) }
+  }
+
+  spots
+}
+
 // Returns each of a stem's internodes as points along its curve, from the bottom up.
 pub fn Drawn.internodes(self) -> List<List<Spot>> {
   spots = numbers_in(@path.cut('L').0).chunks(2).map(pair => vec2(pair[0], pair[1]))
