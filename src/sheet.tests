@@ -277,6 +277,23 @@ test "a stem has a dot at each joint" (seed: u32, organ_count: OrganCount) {
   }
 }
 
+// Returns how far each break is from the middle of the nearest internode of its stem.
+fn break_offsets(seed: u32, organ_count: Size) -> List<F64> {
+  panels = panels_of(draw([plant_from(model.make_up(seed, organ_count).notes(seed))]))
+  panels.flat_map(panel => panel.organs).flat_map(stem => {
+    stem.spots_of("gap").map(gap => {
+      offsets = stem.internodes().map(curve => (curve[curve.size / 2] - gap).length())
+      offsets.min_by(offset => offset) else panic("a break is on a stem")
+    })
+  })
+}
+
+// A break reaches 7 pixels to each side.
+test "a break in a stem that bows doesn't miss it" {
+  offsets = break_offsets(875, 19)
+  expect not offsets.is_empty() and offsets.all(offset => offset < 7.0)
+}
+
 test "there's a break wherever a joint is left out, and nowhere else" {
   upper = each(2..12)
   subject = one_date_plant("alternate", "main 1: leaf A\nmain {upper}: leaf B")
