@@ -294,6 +294,11 @@ test "a break in a stem that bows doesn't miss it" {
   expect not offsets.is_empty() and offsets.all(offset => offset < 7.0)
 }
 
+// Its place is rounded to whole pixels.
+test "each break is in the middle of its internode" (seed: u32, organ_count: OrganCount) {
+  expect break_offsets(seed, organ_count).all(offset => offset < 1.5)
+}
+
 test "there's a break wherever a joint is left out, and nowhere else" {
   upper = each(2..12)
   subject = one_date_plant("alternate", "main 1: leaf A\nmain {upper}: leaf B")
