@@ -2,7 +2,7 @@
 // never the date.
 import markup
 import ./growth { Figure }
-import ./layout { Pose }
+import ./layout { Point, Pose }
 import ./notes { Kind }
 import ./plant { Plant }
 
@@ -96,7 +96,7 @@ fn draw_stem(stem: Figure, order: Size) -> Outline {
     if joint == start_joint {
       marks.push("<path class=\"swelling\" d=\"M{ahead(start, 0.0)}{curve(start, end)}\"/>")
     } else if joint - start_joint > 1 {
-      marks.push(put_shape(:gap, layout.midway(start.point, end.point)))
+      marks.push(put_shape(:gap, middle_of_curve(start, end)))
     }
 
     start = end
@@ -113,6 +113,14 @@ fn draw_stem(stem: Figure, order: Size) -> Outline {
 
 fn curve(from: Pose, to: Pose) -> Text {
   "C{ahead(from, handle(from))} {ahead(to, -handle(to))} {ahead(to, 0.0)}"
+}
+
+// Halfway along, a curve has bowed aside by 3/8 of each control point's offset from its end.
+fn middle_of_curve(from: Pose, to: Pose) -> Pose {
+  slopes = from.angle.to_radians().tan() - to.angle.to_radians().tan()
+  bow = (0.375 * handle_rise * slopes).round().to_int() else panic("no stem lies flat")
+  straight = layout.midway(from.point, to.point)
+  Pose { ..straight, point: Point { ..straight.point, x: straight.point.x + bow } }
 }
 
 fn handle(pose: Pose) -> F64 { handle_rise / pose.angle.to_radians().cos() }

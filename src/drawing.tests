@@ -2,7 +2,6 @@
 import vectors { vec2 }
 import ./canopy { least_rise, spacing }
 import ./helpers { one_date_plant, plant_from }
-import ./layout { Point }
 import ./model
 import ./sheet
 import ./viewer { Spot, panels_of }
