@@ -1,26 +1,34 @@
 # Notes
 
 ## Open questions
-- The spec gives no format for the notes. README.md defines one, as plain text with a line for each joint.
-- Is everything new on a plant's first date? Nothing is marked new there, since there's no earlier list to compare with.
-- Is an organ that's missing from the last list shed? It's marked so, and a later list that has it again turns that into unobserved.
-- Does "missing once" mean one date only? A gap of any length counts as unobserved.
-- What if a stem is left off a list that has organs on it? It can't have been shed, so it's marked unobserved, even if it's never listed again.
-- Do unobserved branches count in the tally? They do, as they're known to be there. Shed ones don't.
-- Should a date with nothing under it be skipped? It's taken to mean that nothing was seen, so a heading that's typed ahead for next week marks the whole plant shed.
-- Should a new name at the joint of a missing organ be queried? A slip such as `l1` for `L1` is drawn as one organ shed and another new, as it can't be told from regrowth.
+- Should the order of writing decide sides? Organs that first appear at one joint on one date are seated in the order that they're written, as old notes have to keep their places. So a full list and a `changes` list only give the same picture if they name those in the same order.
+- Should a stem's loss line reach back to an organ that an earlier plain date left off for good? It doesn't: that organ no longer stood, so it was shed on the plain date, even if its stem is cut later.
 
 ## Rules that must always hold
 1. An organ is drawn in the same place on every date, and a branch keeps its angle and its bends.
 2. Organs are drawn along each stem in the order of their recorded joints.
-3. An organ that's seen later is never marked shed, and nothing that's still there hangs from a shed stem.
+3. An organ that's seen later is never marked shed or cut, and nothing that's still there hangs from a lost stem.
 4. A side branch's order is exactly one more than its parent's, and the tally counts each standing branch once.
 5. Shoots never cross, no organ covers one at another joint, and none hides one at its own.
 6. Notes that contradict each other are refused with the line at fault. No organ is dropped or moved to make them fit.
+7. On a short date, an organ is lost only if a loss line takes it, and what a loss line takes never stands again.
+8. A plant with nothing overlooked gives the same picture and table, whether its later dates are listed in full or as `changes` with `shed` lines.
+9. The table and the picture agree on every organ and tally.
 
 ## Other rules
 - Places are the same across the dates of one picture. Adding a later list may move things in the next picture.
 - Each plant has its own dates.
+- Nothing is marked new on a plant's first date.
+- An organ that a plain date leaves off is shed then, unless a later list or loss line shows that it still stood. A gap of any length counts as unobserved.
+- A stem that's left off a plain date that has organs on it is unobserved, even if it's never listed again.
+- Unobserved branches count in the tally. Shed and cut ones don't.
+- A plain date with nothing under it means that the plant is gone.
+- A new name at the joint of a missing organ isn't queried, so `l1` for `L1` on a plain date is one organ shed and another new.
+- On a short date, what stood on the plant's date before still stands, with its kind, unless a loss line takes it. If it isn't listed, it's unobserved, except under `changes`, where it's seen if it was listed on the last plain date or since.
+- What a loss line names stands until that date, and so do its stems. A stem takes all that still stood on it, shed or cut as it was, unless a nearer loss line says otherwise.
+- Of two loss lines that clash, the later by the calendar is refused, or on one date the one that's read later.
+- A lost organ's name can't be used again, even for regrowth at its joint.
+- The table has a row for each organ on each date that it stands, and on the date that it's lost. Names are written as they are, even if a spreadsheet would take one for a formula.
 - Two lists for the same plant and date are joined, and an organ that's in both is refused.
 - Only a bud changes its kind, and never into a leaf. A flower that drops is shed.
 - A stem that's first known from what grows on it is both new and unobserved then, and isn't new again when it's listed.
@@ -31,8 +39,9 @@
 - No internode leans more than 45 degrees, so joints are further apart in height where shoots have far to go sideways.
 - Up to five bare joints in a row are drawn. A longer run is shown as a break in the stem. A stem's first joint is always drawn, and a bare stem ends there.
 - Orders above 5 reuse the colors of orders 2 to 5.
-- A shed branch fades with all that it bore, and from the next date leaves just one cross.
+- A lost branch fades with all that it bore, and from the next date leaves just one mark, whose shape says whether it was shed or cut.
+- A new flower's glow is as plain as a new leaf's.
 - Notes are read as they look. Any run of spaces, of any kind, is one space, and any kind of line break ends a line. Invisible characters are dropped, even from a plant's title, and it doesn't matter how an accent was typed. Capitals do matter.
 - An organ can't be called `plant`, `leaves` or `date`, begin with `#`, or have a colon or a comma in its name.
-- Only the first mistake is reported, and then no picture is written.
+- Only the first mistake is reported, and then no picture or table is written.
 - `--out` never replaces a file of notes: one that the command reads, or any with a `plant` line. Nor does it replace a file that it can't read.
