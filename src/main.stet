@@ -1,6 +1,7 @@
 import cli
 import io
 import system
+import ./census
 import ./history
 import ./lines
 import ./notes { Mistake, Notes }
@@ -10,10 +11,13 @@ import ./sheet
 // Draws each plant in the notes as a row of growth stages, in one SVG picture.
 data Options {
   files: List<cli.File>,  // the notes, which are read from standard input if there's no file
-  out: cli.File?,         // save the picture in this file, and print nothing
+  out: cli.File?,         // save the picture or the table in this file, and print nothing
+  as_table: Bool,         // write each organ on each date as CSV, in place of the picture
 }
 
-Options is cli.Cli { files as "FILE", out as "-o --out SVG" }
+Options is cli.Cli {
+  files as "FILE", out as "-o --out OUT", as_table as "--table"
+}
 
 // Saving the picture would destroy some of the notes.
 data OutIsNotes {}
@@ -65,8 +69,14 @@ fn main() -> u8 {
   }
 
   if plants.is_empty() { return report(1, "the notes have no plants") }
-  io.save_or_print(options.out?.path(), add => add(sheet.draw(plants))) catch e {
-    return report(3, "the picture couldn't be written: {e}")
+  (noun, output) = if options.as_table {
+    ("table", census.write(plants))
+  } else {
+    ("picture", sheet.draw(plants))
+  }
+
+  io.save_or_print(options.out?.path(), add => add(output)) catch e {
+    return report(3, "the {noun} couldn't be written: {e}")
   }
 
   0

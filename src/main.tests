@@ -52,6 +52,29 @@ test "--out saves what would have been printed" with scenarios {
   })
 }
 
+test "--table prints CSV in place of the picture, or saves it" with scenarios {
+  with_tool(() => {
+    printed = run_command("--table week1")
+    expect printed == CommandResult {
+      stdout: """
+        date,plant,organ,kind,stem,joint,order,state,new
+        2027-03-01,A,B1,bud,main,1,,seen,no
+        2027-03-01,A,main,stem,,,0,seen,no
+
+        """,
+    }
+
+    expect run_command("--table week1 week2 -o a.csv") == CommandResult {}
+    expect run_command("--table week1 -o a.csv") == CommandResult {}
+    expect read_file("a.csv") == printed.stdout
+    expect run_command("--table week1 -o week2")
+      == refusal(2, "--out names one of the notes' files")
+
+    lost = run_command("--table week1 -o nowhere/a.csv")
+    expect lost.exit_code == 3 and lost.stderr.contains("the table couldn't be written")
+  })
+}
+
 test "the notes are never overwritten, and bad notes leave an earlier picture alone"
     with scenarios {
   with_tool(() => {
