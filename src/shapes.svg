@@ -28,7 +28,7 @@ text { font-family: Helvetica, Arial, sans-serif; font-size: 14px; fill: #33302a
 <g id="flower"><path d="M0 0V-14" stroke-width="1.4"/><path d="M-2.4-21.2A3 3 0 1 1 2.4-21.2A3 3 0 1 1 3.8-16.8A3 3 0 1 1 0-14A3 3 0 1 1-3.8-16.8A3 3 0 1 1-2.4-21.2Z"/><circle cy="-18" r="1.9" fill="#ffffff" stroke="none"/></g>
 <path id="leaf_glow" class="glow" d="M0-9C-5-12-4-19 0-22.5C4-19 5-12 0-9"/>
 <path id="bud_glow" class="glow" d="M0-9C-2-11-1-14 0-15.5C1-14 2-11 0-9"/>
-<circle id="flower_glow" class="glow" cy="-17" r="5.5"/>
+<path id="flower_glow" class="glow" d="M-7.9-20.9A22.4 22.4 0 0 1 7.9-20.9A8.5 8.5 0 1 1-7.9-20.9Z"/>
 <circle id="joint" r="2.6" stroke-width="1.1"/>
 <path id="scar" d="M-3.5-3.5L3.5 3.5M3.5-3.5L-3.5 3.5" fill="none" stroke="#b3401f" stroke-width="1.8" stroke-linecap="round"/>
 <g id="gap"><path d="M-8 2.5L8-2.5" stroke="#fffdf7" stroke-width="6"/><path d="M-7 5.2L7 .8M-7-.8L7-5.2" stroke="#33302a" stroke-width="1.2"/></g>

@@ -149,3 +149,39 @@ test "a cross stays within reach too, whichever way its organ pointed" {
     expect reaches(drawing.shapes.text(), vec2(-x, -y))["scar"] <= F64(organ_reach)
   }
 }
+
+// Returns the lines that make up one outline.
+fn lines_of(id: Str) -> List<List<Spot>> {
+  definition = drawing.shapes.text().lines().first_where(line => line.contains(" id=\"{id}\""))
+  var lines = List<List<Spot>>()
+  for token in html.tokens("<svg>{definition else panic("there's no {id}")}</svg>") {
+    :start(tag) = token else continue
+    if tag.name == "path" { lines.append(strokes_of(tag.get("d") else "")) }
+    if tag.name == "circle" {
+      lines.push(
+        along_circle(vec2(number(tag, "cx"), number(tag, "cy")), number(tag, "r"), 0.0, tau)
+      )
+    }
+  }
+
+  lines
+}
+
+// Returns how far an organ's glow stands out beyond its outline, at this angle from its tip. That's
+// 0 toward the joint, where a bare stalk goes further than any glow.
+fn glow_rim(kind: Str, angle: F64) -> F64 {
+  way = vec2(angle.to_radians().sin(), -angle.to_radians().cos())
+  [glow, outline] = ["{kind}_glow", "{kind}"].map(id => {
+    lines_of(id).flat_map(line => line.map(spot => spot.dot(way))).max_by(far => far)
+      else panic("no line")
+  }) else panic("there are two")
+
+  max(glow + style_width(rule => rule.starts_with(".glow ")) / 2.0 - outline, 0.0)
+}
+
+// Straight ahead, each has only about a pixel between its tip and the end of an organ's reach.
+test "a flower's glow stands out as far as a leaf's, on every side" {
+  angle = F64(each(1..12) * 30)
+  expect glow_rim("flower", angle) >= glow_rim("leaf", angle)
+  expect glow_rim("flower", 0.0).round() >= glow_rim("leaf", 0.0).round()
+}
