@@ -32,8 +32,8 @@ fn rows_by_date(plant: Plant) -> List<List<Row>> {
 
 fn row_of(at: Size, stage: Size, plant: Plant) -> Row? {
   timeline = plant.organs[at].timeline
-  status = timeline.status(stage)
-  if not status.is_standing() and not timeline.is_newly_shed(stage) { return none }
+  status = plant.status(at, stage)
+  if not status.is_standing() and not plant.is_newly_lost(at, stage) { return none }
   Row { organ: at, kind: try timeline.kind(stage), status, is_new: timeline.is_new(stage) }
 }
 

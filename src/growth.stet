@@ -98,30 +98,30 @@ spec fn is_in_place(figure: Figure, place: Place, plant: Plant, stage: Int) -> B
     }
 }
 
-spec fn needs_body(organ: Organ, stage: Size) -> Bool {
-  organ.timeline.status(stage) is :seen | :unobserved or organ.timeline.is_newly_shed(stage)
+spec fn needs_body(at: Size, plant: Plant, stage: Size) -> Bool {
+  plant.status(at, stage) is :seen | :unobserved or plant.is_newly_lost(at, stage)
 }
 
-spec fn needs_scar(organ: Organ, plant: Plant, stage: Size) -> Bool {
-  organ.timeline.status(stage) is :shed
-    and if organ.base is some(base) {
-      plant.organs[base.stem].timeline.status(stage) is :seen | :unobserved
+spec fn needs_scar(at: Size, plant: Plant, stage: Size) -> Bool {
+  plant.status(at, stage) is :shed
+    and if plant.organs[at].base is some(base) {
+      plant.status(base.stem, stage) is :seen | :unobserved
     }
 }
 
-spec fn is_marked(figure: Figure, organ: Organ, plant: Plant, stage: Size) -> Bool {
-  organ.timeline.kind(stage) == figure.kind
-    and figure.status == organ.timeline.status(stage)
-    and figure.is_new == organ.timeline.is_new(stage)
-    and figure.has_body == needs_body(organ, stage)
-    and figure.has_scar == needs_scar(organ, plant, stage)
+spec fn is_marked(figure: Figure, at: Size, plant: Plant, stage: Size) -> Bool {
+  plant.organs[at].timeline.kind(stage) == figure.kind
+    and figure.status == plant.status(at, stage)
+    and figure.is_new == plant.organs[at].timeline.is_new(stage)
+    and figure.has_body == needs_body(at, plant, stage)
+    and figure.has_scar == needs_scar(at, plant, stage)
     and (figure.has_body or figure.has_scar)
 }
 
 spec fn is_figure(figure: Figure, plant: Plant, places: [Place], stage: Size) -> Bool {
   figure.organ < plant.organs.size
     and is_in_place(figure, places[figure.organ], plant, stage)
-    and is_marked(figure, plant.organs[figure.organ], plant, stage)
+    and is_marked(figure, figure.organ, plant, stage)
 }
 
 // Of the organs from `first` on, each that has anything to show has one figure.
@@ -129,8 +129,8 @@ spec fn shows_each_once(figures: [Figure], plant: Plant, stage: Size, first: Int
   (every index, figure in figures {
     figure.organ >= first and every before in 0..index { figures[before].organ > figure.organ }
   })
-    and every at, organ in plant.organs {
-      if at >= first and (needs_body(organ, stage) or needs_scar(organ, plant, stage)) {
+    and every at in 0..plant.organs.size {
+      if at >= first and (needs_body(at, plant, stage) or needs_scar(at, plant, stage)) {
         any figure in figures { figure.organ == at }
       }
     }
@@ -181,15 +181,15 @@ fn figure_of(at: Size, stage: Size, plant: Plant, place: Place) -> Figure? {
   }
 
   claim if result is some(figure) {
-    is_marked(figure, plant.organs[at], plant, stage)
+    is_marked(figure, at, plant, stage)
   } else {
-    not needs_body(plant.organs[at], stage) and not needs_scar(plant.organs[at], plant, stage)
+    not needs_body(at, plant, stage) and not needs_scar(at, plant, stage)
   }
 
   organ = plant.organs[at]
   kind = try organ.timeline.kind(stage)
-  status = organ.timeline.status(stage)
-  has_body = status.is_standing() or organ.timeline.is_newly_shed(stage)
+  status = plant.status(at, stage)
+  has_body = status.is_standing() or plant.is_newly_lost(at, stage)
   has_scar = status is :shed and is_on_standing_stem(plant, organ, stage)
   if not has_body and not has_scar { return none }
 
@@ -209,13 +209,13 @@ fn figure_of(at: Size, stage: Size, plant: Plant, place: Place) -> Figure? {
 
 fn is_on_standing_stem(plant: Plant, organ: Organ, stage: Size) -> Bool {
   base = organ.base else return true
-  plant.organs[base.stem].timeline.status(stage).is_standing()
+  plant.status(base.stem, stage).is_standing()
 }
 
 // A stem goes as far as the last knot that has borne anything yet, or else to its first.
 fn knots_grown(plant: Plant, place: Place, stage: Size) -> Size {
   last = place.knots.find_last_where(knot => {
-    knot.seats.any(seat => plant.organs[seat.organ].timeline.status(stage) is not :to_come)
+    knot.seats.any(seat => plant.status(seat.organ, stage) is not :to_come)
   })
 
   (last else 0) + 1

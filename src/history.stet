@@ -2,7 +2,7 @@
 part proofs/history
 
 import time { Date }
-import ./notes { Joint, Kind, Mistake, Record, Sighting, Site }
+import ./notes { Joint, Kind, Mistake, Record, Sighting, Site, Visit }
 import ./plant { Base, NotAStem, Organ, Plant }
 import ./timeline { Evidence, Timeline }
 
@@ -82,7 +82,13 @@ pub fn combine(record: Record) -> Plant {
   }
 
   claim if succeeds {
-    is_permutation(result.dates, record.dates) and is_in_order(result.dates)
+    is_permutation(result.dates, record.headings.keys()) and is_in_order(result.dates)
+  }
+
+  claim if succeeds {
+    result.visits[0] is :full and every stage, date in result.dates {
+      record.headings.get(date)?.visit == result.visits[stage]
+    }
   }
 
   // No sighting is dropped or moved, no organ is split in two, and nothing is made up.
@@ -97,15 +103,28 @@ pub fn combine(record: Record) -> Plant {
     message: "{record.name} needs `leaves alternate` or `leaves paired`",
   }
 
-  dates = record.dates.sorted()
+  dates = record.headings.keys().sorted()
+  visits = visits_on(dates, record)
   sightings = by_organ(record.sightings)
   organs = connect(find_main_stem(record, sightings), sightings, dates)
-  combined = Plant(record.name, arrangement, dates, organs) catch fault {
+  combined = Plant(record.name, arrangement, dates, visits, organs) catch fault {
     fail bearer_mistake(fault, sightings)
   }
 
   proof sightings_are_shown(record.sightings, sightings, combined)
   combined
+}
+
+fn visits_on(dates: [Date], record: Record) -> List<Visit> {
+  headings = dates.map(date => record.headings.get(date) else panic("a date has a heading"))
+  if headings.first() is some(first) and first.visit is not :full {
+    fail Mistake {
+      source: first.source,
+      message: "{dates[0]} is the earliest date of {record.name}, so it can't be `{first.visit.name}`",
+    }
+  }
+
+  headings.map(heading => heading.visit)
 }
 
 fn by_organ(all: [Sighting]) -> Sightings {

@@ -42,6 +42,13 @@ test "a plant needs its leaf arrangement and one main stem" {
     == "n:4: main is in the soil, so it has to be a stem"
 }
 
+test "a plant's earliest date can't be short, wherever it's written" {
+  word = each("changes", "partial")
+  expect complaint("{heading}date 2027-02-01 {word}")
+    == "n:5: 2027-02-01 is the earliest date of A, so it can't be `{word}`"
+  expect complaint("plant A\n{next_week} {word}\n{heading}") == "accepted"
+}
+
 test "an organ is listed once a date, and never moves" {
   expect complaint("{heading}main 1: leaf L\nmain 2: leaf L")
     == "n:6: L is already listed for 2027-03-01, at n:5"

@@ -6,6 +6,10 @@ import ./lines
 pub type Kind = stem | leaf | bud | flower
 pub type Arrangement = alternate | paired
 
+// How much a date's list covers. Under a plain date it's full. Under `changes`, the whole plant was
+// looked at and what differs is listed. Under `partial`, only what's listed was looked at.
+pub type Visit = full | changes | partial
+
 // Joints are numbered from the base of their stem.
 pub type Joint = Int where it >= 1
 
@@ -23,16 +27,18 @@ pub type Site = soil | joint(stem: Text, number: Joint)
 // One mention of an organ in one date's list.
 pub data Sighting { name: Text, kind: Kind, site: Site, date: Date, source: Source }
 
+// The first line to name one of a plant's dates.
+pub data Heading { visit: Visit, source: Source }
+
 // All that the notes say about one plant, in the order that it was read.
 pub type Record {
   pub readonly name: Text,
   pub readonly source: Source,
   pub readonly arrangement: Arrangement? = none,
-  pub readonly dates: List<Date> = [],
+  pub readonly headings: Map<Date, Heading> = Map(),
   pub readonly sightings: List<Sighting> = [],
 }
-  claim every at, date in @dates { not @dates[..at].has(date) }
-  claim every sighting in @sightings { @dates.has(sighting.date) }
+  claim every sighting in @sightings { @headings.has(sighting.date) }
 
 pub data Notes { records: Map<Text, Record> = Map() }
 
@@ -41,7 +47,7 @@ pub fn Notes.read(edit self, file: Str, text: Str) {
   var plant: Text? = none, date: Date? = none
   for index, line in lines.as_seen(text) {
     invariant if date is some(day) and plant is some(name) and @records.get(name) is some(record) {
-      record.dates.has(day)
+      record.headings.has(day)
     }
 
     if line.is_empty() or line.starts_with("#") { continue }
@@ -61,12 +67,7 @@ pub fn Notes.read(edit self, file: Str, text: Str) {
     edit record = @records.get(name) else panic("a plant's line adds its record")
     match keyword {
       "leaves" => record.set_arrangement(rest, source)
-      "date" => {
-        day = Date.parse(rest)
-          else fail Mistake { source, message: "expected a date such as 2027-03-01" }
-        _ = record.dates.push_unique(day)
-        date = day
-      }
+      "date" => date = record.add_heading(rest, source)
       else => {
         day = date else fail Mistake { source, message: "expected `date YYYY-MM-DD` first" }
         record.sightings.append(parse_organs(line, day, source))
@@ -88,6 +89,31 @@ fn Record.set_arrangement(edit self, word: Str, source: Source) {
   }
 
   @arrangement = arrangement
+}
+
+// Reads what follows `date`, such as "2027-03-08 partial", and returns the date.
+fn Record.add_heading(edit self, text: Str, source: Source) -> Date {
+  claim if succeeds { @headings.has(result) }
+
+  (digits, word) = text.cut(' ')
+  date = Date.parse(digits)
+    else fail Mistake { source, message: "expected a date such as 2027-03-01" }
+  visit: Visit = match word {
+    none => :full
+    some("changes") => :changes
+    some("partial") => :partial
+    some(other) => fail Mistake {
+      source,
+      message: "expected `changes`, `partial` or nothing after the date, not `{other}`",
+    }
+  }
+
+  first = @headings.get_or_insert(date, Heading { visit, source })
+  if first.visit != visit {
+    fail Mistake { source, message: "{date} is already headed another way, at {first.source}" }
+  }
+
+  date
 }
 
 // Reads a line such as "main 2: leaf L3, bud B1".

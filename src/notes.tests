@@ -28,7 +28,7 @@ test "a list gives each organ's name, kind, site, date and line" {
 
   record = notes.records.values()[0]
   expect record.name == "Basil #7: shaded" and record.arrangement == :paired
-  expect record.dates == [march(1)]
+  expect record.headings.keys() == [march(1)]
   expect record.sightings.map(seen => (seen.name, seen.kind, seen.site, seen.source.line)) == [
     ("main", :stem, :soil, 6),
     ("L1", :leaf, :joint("main", 12), 7),
@@ -65,6 +65,31 @@ test "a wrong heading is refused with its line" {
     == "n:2: expected `leaves alternate` or `leaves paired`"
   expect complaint("plant A\nleaves paired\nleaves paired\nleaves alternate")
     == "n:4: the leaves of A were already said to be paired"
+}
+
+test "a date may be short, and may be headed again in the same way" {
+  (word, visit) = each(("", Visit.full), (" changes", Visit.changes), (" partial", Visit.partial))
+  record = read("plant A\ndate 2027-03-08{word}\ndate 2027-03-08{word}").records.values()[0]
+  expect record.headings.values() == [Heading { visit, source: Source { file: "n", line: 2 } }]
+}
+
+test "any other word after a date is refused" {
+  word = each("full", "plain", "Partial", "change", "changes partial", "# midweek")
+  expect complaint("plant A\ndate 2027-03-08 {word}")
+    == "n:2: expected `changes`, `partial` or nothing after the date, not `{word}`"
+}
+
+test "one plant's date can't be headed in two ways, but another plant's may differ" {
+  first = each("", " changes", " partial")
+  second = each("", " changes", " partial")
+  expect complaint("plant A\ndate 2027-03-08{first}\nplant B\ndate 2027-03-08{second}")
+    == "accepted"
+  expect complaint("plant A\ndate 2027-03-08{first}\nplant A\ndate 2027-03-08{second}")
+    == if first == second {
+      "accepted"
+    } else {
+      "n:4: 2027-03-08 is already headed another way, at n:2"
+    }
 }
 
 test "a wrong list is refused with its line" {

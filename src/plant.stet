@@ -1,7 +1,8 @@
 // One plant's whole history: every organ that it ever had, and what each date's list says of it.
 import time { Date }
-import ./notes { Arrangement, Joint, Kind }
-import ./timeline { Timeline }
+import ./endings
+import ./notes { Arrangement, Joint, Kind, Visit }
+import ./timeline { Status, Timeline }
 
 // The joint that an organ grows from. `stem` is a position among the plant's organs.
 pub data Base { stem: Size, joint: Joint }
@@ -13,12 +14,16 @@ pub type Plant {
   pub readonly name: Text,
   pub readonly arrangement: Arrangement,
   pub readonly dates: List<Date>,
+  pub readonly visits: List<Visit>,
   pub readonly organs: List<Organ>,
 
   // Each organ's order as a branch. A bud has the order that it would have if it grew out.
   pub readonly orders: List<Size>,
+
+  // The stage at which each organ is lost, or the number of stages if it never is.
+  pub readonly ends: List<Size>,
 }
-  claim is_tree(@organs, @dates.size)
+  claim is_tree(@organs, @dates.size) and @visits.size == @dates.size
   claim has_orders(@organs, @orders)
   claim stems_are_known_from(@organs, @dates.size, 0)
   claim is_implied_by_organs(@organs)
@@ -99,16 +104,19 @@ pub fn Plant.new(
   take name: Text,
   arrangement: Arrangement,
   take dates: List<Date>,
+  take visits: List<Visit>,
   take organs: List<Organ>,
 ) -> Plant {
-  require is_tree(organs, dates.size)
+  require is_tree(organs, dates.size), visits.size == dates.size
   proved require every organ in organs { not organ.timeline.stages.has(:implied) }
 
   claim if succeeds { keeps_the_lists(old organs, result.organs) }
 
   imply_stems(edit organs, dates.size)
   check_bearers(organs, dates)
-  Plant { name, arrangement, dates, orders: branch_orders(organs, dates.size), organs }
+  orders = branch_orders(organs, dates.size)
+  ends = organs.map(organ => endings.end_of(organ.timeline, visits))
+  Plant { name, arrangement, dates, visits, organs, orders, ends }
 }
 
 // Marks each stem as implied on the dates when it's missing but something on it isn't. Going from
@@ -166,13 +174,56 @@ fn branch_orders(organs: [Organ], stage_count: Size) -> List<Size> {
   orders
 }
 
+pub fn Plant.status(self, organ: Size, stage: Size) -> Status {
+  require organ < @organs.size, stage < @dates.size
+
+  spec own = @organs[organ].timeline
+  claim (result is :to_come) == not own.is_known_in(0, stage + 1)
+  claim (result is :shed) == (stage >= @ends[organ])
+  claim (result is :seen) == (stage < @ends[organ] and own.is_seen(stage, @visits))
+
+  // Nobody is told that an organ fell off when a later list has it.
+  claim every later in stage..@dates.size {
+    if own.stages[later] is :listed(_) { result is not :shed }
+  }
+
+  if stage >= @ends[organ] { return :shed }
+  timeline = @organs[organ].timeline
+  if timeline.is_seen(stage, @visits) { return :seen }
+  if timeline.stages[..stage + 1].all(evidence => evidence is :missing) {
+    :to_come
+  } else {
+    :unobserved
+  }
+}
+
+pub fn Plant.is_newly_lost(self, organ: Size, stage: Size) -> Bool {
+  require organ < @organs.size, stage < @dates.size
+
+  claim result
+    == (stage > 0 and @status(organ, stage - 1).is_standing() and @status(organ, stage) is :shed)
+
+  stage == @ends[organ]
+}
+
+// No organ vanishes without fading first, and none fades twice.
+pub proof fn fades_once(plant: Plant, organ: Size, stage: Size) {
+  require organ < plant.organs.size, stage < plant.dates.size
+
+  claim (plant.status(organ, stage) is :shed)
+    == any at in 0..stage + 1 { plant.is_newly_lost(organ, at) }
+  claim every at in 0..stage {
+    not (plant.is_newly_lost(organ, at) and plant.is_newly_lost(organ, stage))
+  }
+}
+
 // Nothing that's still there hangs from a stem that's marked shed, or that's still to come.
 pub proof fn nothing_floats(plant: Plant, organ: Size, stage: Size) {
   require organ < plant.organs.size, stage < plant.dates.size
 
   claim if plant.organs[organ].base is some(base)
-      and plant.organs[organ].timeline.status(stage) is :seen | :unobserved {
-    plant.organs[base.stem].timeline.status(stage) is :seen | :unobserved
+      and plant.status(organ, stage) is :seen | :unobserved {
+    plant.status(base.stem, stage) is :seen | :unobserved
   }
 }
 
@@ -186,15 +237,15 @@ pub proof fn organs_grow_from_stems(plant: Plant, organ: Size, stage: Size) {
   }
 }
 
-fn Organ.is_standing_stem(self, stage: Size) -> Bool {
-  @timeline.status(stage).is_standing() and @timeline.kind(stage) == :stem
+fn Plant.is_standing_stem(self, organ: Size, stage: Size) -> Bool {
+  @status(organ, stage).is_standing() and @organs[organ].timeline.kind(stage) == :stem
 }
 
 // Counts the standing stems of one order among the first few organs.
 pub spec fn Plant.stems_among(self, few: Int, order: Int, stage: Size) -> Int {
   range_list(0, few).count(
     at => @orders[at] == order
-      and @organs[at].timeline.status(stage) is :seen | :unobserved
+      and @status(at, stage) is :seen | :unobserved
       and @organs[at].timeline.kind(stage) == :stem
   )
 }
@@ -206,18 +257,18 @@ pub fn Plant.tally(self, stage: Size) -> List<Size> {
   claim every order in @orders { order < result.size }
   claim every order, count in result { count == @stems_among(@organs.size, order, stage) }
   claim every at, organ in @organs {
-    if organ.timeline.status(stage) is :seen | :unobserved and organ.timeline.kind(stage) == :stem {
+    if @status(at, stage) is :seen | :unobserved and organ.timeline.kind(stage) == :stem {
       result[@orders[at]] > 0
     }
   }
 
   highest = @orders.max() else panic("a plant has a main stem")
   var counts = List<Size>.filled(highest + 1, 0)
-  for at, organ in @organs {
+  for at in 0..@organs.size {
     invariant counts.size == highest + 1
     invariant every order, count in counts { count == @stems_among(at, order, stage) }
 
-    if organ.is_standing_stem(stage) { counts[@orders[at]] += 1 }
+    if @is_standing_stem(at, stage) { counts[@orders[at]] += 1 }
   }
 
   counts

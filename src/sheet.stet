@@ -101,10 +101,16 @@ fn draw_plant(
   stages = growth.stages(plant, places)
   var panels = List<Html>()
   for stage, date in plant.dates {
+    note: Html = if plant.visits[stage] is :partial {
+      " <tspan class=\"faint\">partial</tspan>"
+    } else {
+      ""
+    }
+
     panels.push("""
       <g class="stage" transform="translate({joint_numbers_width + stage * panel_width + foot} {soil})">
       <path d="M{margin / 2 - foot} 0h{panel_width - margin}" stroke="#b9a88c" stroke-width="2"/>
-      <text class="date" x="{center}" y="24">{date.text()}</text>
+      <text class="date" x="{center}" y="24">{date.text()}{note}</text>
       {tallies.draw(stage, scale.full_bar, center, date_height)}
       {drawing.draw_stage(plant, stages[stage])}</g>
 

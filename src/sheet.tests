@@ -59,6 +59,15 @@ test "a shed branch fades for one date, and then leaves one scar" {
   expect panels[3].organ("M") is none
 }
 
+test "a partial date's panel says so, and no other does" {
+  lists = "date 2027-03-04 partial\nmain 1: flower F\ndate 2027-03-08 changes"
+  panels = panels_of(draw([one_date_plant("alternate", lists)]))
+  expect panels.map(panel => panel.texts[..panel.texts.size - 1].join(""))
+    == ["2027-03-01", "2027-03-04 partial", "2027-03-08"]
+  expect marks(panels[1]) == ["F: flower new: flower", "main: stem unobserved: joint"]
+  expect marks(panels[2]) == ["F: flower seen: flower", "main: stem seen: joint"]
+}
+
 test "a stem grows with its organs, and what's still to come isn't drawn" {
   first = panels_of(draw([plant_from(four_weeks)]))[0]
   expect marks(first).has("main: stem seen: joint joint")

@@ -24,8 +24,7 @@ pub fn of(plant: Plant) -> Tallies {
   // No standing branch is cut off the chart, and its last line isn't always 0.
   claim every stage in 0..plant.dates.size {
     every at, organ in plant.organs {
-      if organ.timeline.status(stage) is :seen | :unobserved
-          and organ.timeline.kind(stage) == :stem {
+      if plant.status(at, stage) is :seen | :unobserved and organ.timeline.kind(stage) == :stem {
         plant.orders[at] <= result.order_count
       }
     }

@@ -1,6 +1,6 @@
 // Decides how one organ stands on each of its plant's dates. A stage is a date's position among
 // them.
-import ./notes { Kind }
+import ./notes { Kind, Visit }
 
 // What one date's list says about an organ. A stem is implied if the list leaves it out, but has
 // something that grows from it, however far up.
@@ -16,21 +16,32 @@ pub spec fn Timeline.is_known_in(self, from: Int, to: Int) -> Bool {
   any at in 0..@stages.size { from <= at < to and @stages[at] is not :missing }
 }
 
-pub fn Timeline.status(self, stage: Size) -> Status {
-  require stage < @stages.size
+// The organ is listed at this stage, or else at an earlier one with no full list after it.
+pub spec fn Timeline.is_listed_lately(self, stage: Int, visits: [Visit]) -> Bool {
+  any at in 0..stage + 1 {
+    @stages[at] is :listed(_) and every later in at + 1..stage + 1 { visits[later] is not :full }
+  }
+}
 
-  claim (result is :seen) == (@stages[stage] is :listed(_))
-  claim (result is :to_come) == not @is_known_in(0, stage + 1)
-  claim (result is :shed) == (@is_known_in(0, stage) and not @is_known_in(stage, @stages.size))
+// Returns whether an organ that's standing was seen. A list of changes vouches for what's left off,
+// but not for what the last full list had already missed.
+pub fn Timeline.is_seen(self, stage: Size, visits: [Visit]) -> Bool {
+  require stage < @stages.size, visits.size == @stages.size
 
-  // Nobody is told that an organ fell off when a later list has it.
-  claim every later in stage..@stages.size {
-    if @stages[later] is :listed(_) { result is not :shed }
+  claim result
+    == if visits[stage] is :changes {
+      @is_listed_lately(stage, visits)
+    } else {
+      @stages[stage] is :listed(_)
+    }
+
+  if visits[stage] is not :changes { return @stages[stage] is :listed(_) }
+  for at in reverse 0..stage + 1 {
+    if @stages[at] is :listed(_) { return true }
+    if visits[at] is :full { return false }
   }
 
-  if @stages[stage] is :listed(_) { return :seen }
-  if @stages[..stage + 1].all(evidence => evidence is :missing) { return :to_come }
-  if @stages[stage..].all(evidence => evidence is :missing) { :shed } else { :unobserved }
+  false
 }
 
 // Returns what the organ was last known to be, or none if it's still to come.
@@ -60,9 +71,7 @@ pub fn Timeline.is_new(self, stage: Size) -> Bool {
   claim if result { stage > 0 and @stages[stage] is not :missing }
 
   // Nothing joins the picture unmarked, and no bud turns into a branch unmarked.
-  claim if stage > 0 and @status(stage - 1) is :to_come and @status(stage) is not :to_come {
-    result
-  }
+  claim if stage > 0 and not @is_known_in(0, stage) and @is_known_in(0, stage + 1) { result }
 
   claim if stage > 0 and @stages[stage] is :implied { result == (@kind(stage - 1) != :stem) }
 
@@ -75,26 +84,6 @@ pub fn Timeline.is_new(self, stage: Size) -> Bool {
   }
 
   stage > 0 and @kind(stage) != @kind(stage - 1)
-}
-
-pub fn Timeline.is_newly_shed(self, stage: Size) -> Bool {
-  require stage < @stages.size
-
-  claim result == (@is_known_in(stage - 1, stage) and not @is_known_in(stage, @stages.size))
-
-  stage > 0 and @status(stage) is :shed and @status(stage - 1) is not :shed
-}
-
-// No organ vanishes without fading first, and none fades twice.
-pub proof fn fades_once(organ: Timeline, stage: Size) {
-  require stage < organ.stages.size
-
-  claim (organ.status(stage) is :shed) == any at in 0..stage + 1 { organ.is_newly_shed(at) }
-  claim every at in 0..stage { not (organ.is_newly_shed(at) and organ.is_newly_shed(stage)) }
-
-  if organ.stages.find_last_where(evidence => evidence is not :missing) is some(last) {
-    prove if organ.status(stage) is :shed { last < stage and organ.is_newly_shed(last + 1) }
-  }
 }
 
 // Returns a stem's timeline, with what follows from that of an organ that grows on it.

@@ -47,7 +47,7 @@ pub fn panels_of(svg: Str) -> List<Panel> {
       :text(text) if open.has("stage") => {
         edit panel = panels[panels.size - 1]
         if element == "title" { panel.organs[panel.organs.size - 1].title = text }
-        if element == "text" { panel.texts.push(text) }
+        if element is "text" | "tspan" { panel.texts.push(text) }
       }
       else => {}
     }
