@@ -103,7 +103,7 @@ spec fn needs_body(at: Size, plant: Plant, stage: Size) -> Bool {
 }
 
 spec fn needs_scar(at: Size, plant: Plant, stage: Size) -> Bool {
-  plant.status(at, stage) is :shed
+  plant.status(at, stage) is :shed | :cut
     and if plant.organs[at].base is some(base) {
       plant.status(base.stem, stage) is :seen | :unobserved
     }
@@ -170,7 +170,7 @@ fn figures_on(stage: Size, plant: Plant, places: [Place]) -> List<Figure> {
   figures
 }
 
-// An organ is drawn faded on the date that it's found shed. After that, only its scar is left.
+// An organ is drawn faded on the date that it's lost. After that, only its scar is left.
 fn figure_of(at: Size, stage: Size, plant: Plant, place: Place) -> Figure? {
   from place
 
@@ -190,7 +190,7 @@ fn figure_of(at: Size, stage: Size, plant: Plant, place: Place) -> Figure? {
   kind = try organ.timeline.kind(stage)
   status = plant.status(at, stage)
   has_body = status.is_standing() or plant.is_newly_lost(at, stage)
-  has_scar = status is :shed and is_on_standing_stem(plant, organ, stage)
+  has_scar = status.is_lost() and is_on_standing_stem(plant, organ, stage)
   if not has_body and not has_scar { return none }
 
   grown = if kind is :stem { knots_grown(plant, place, stage) } else { 0 }

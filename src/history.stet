@@ -2,6 +2,8 @@
 part proofs/history
 
 import time { Date }
+import ./endings { Clash }
+import ./losses { Losses }
 import ./notes { Joint, Kind, Mistake, Record, Sighting, Site, Visit }
 import ./plant { Base, NotAStem, Organ, Plant }
 import ./timeline { Evidence, Timeline }
@@ -105,10 +107,15 @@ pub fn combine(record: Record) -> Plant {
 
   dates = record.headings.keys().sorted()
   visits = visits_on(dates, record)
-  sightings = by_organ(record.sightings)
+  lost = losses.by_name(record.loss_lines)
+  sightings = by_organ(record.sightings, lost)
   organs = connect(find_main_stem(record, sightings), sightings, dates)
-  combined = Plant(record.name, arrangement, dates, visits, organs) catch fault {
-    fail bearer_mistake(fault, sightings)
+  loss_lines = losses.by_organ(lost, organs, dates)
+  combined = Plant(record.name, arrangement, dates, visits, organs, loss_lines) catch e {
+    fail match e {
+      Clash(clash) => losses.explain(clash, lost, record)
+      NotAStem(fault) => bearer_mistake(fault, sightings)
+    }
   }
 
   proof sightings_are_shown(record.sightings, sightings, combined)
@@ -127,7 +134,7 @@ fn visits_on(dates: [Date], record: Record) -> List<Visit> {
   headings.map(heading => heading.visit)
 }
 
-fn by_organ(all: [Sighting]) -> Sightings {
+fn by_organ(all: [Sighting], lost: Losses) -> Sightings {
   claim if succeeds {
     is_consistent(result) and comes_from(result, all) and includes(result, all)
   }
@@ -143,7 +150,16 @@ fn by_organ(all: [Sighting]) -> Sightings {
     invariant all_agree(sorted[..at])
 
     edit earlier = sightings.get_or_insert(sighting.name, [])
-    if earlier.last() is some(last) { check_follows(last, sighting) }
+    if earlier.last() is some(last) {
+      // Regrowth that's given a lost organ's name may not match it, but the loss is the real
+      // trouble.
+      if lost.get(sighting.name) is some(line) and last.date < line.date <= sighting.date {
+        fail losses.listed_after(sighting, line)
+      }
+
+      check_follows(last, sighting)
+    }
+
     earlier.push(sighting)
   }
 

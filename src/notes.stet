@@ -10,6 +10,8 @@ pub type Arrangement = alternate | paired
 // looked at and what differs is listed. Under `partial`, only what's listed was looked at.
 pub type Visit = full | changes | partial
 
+pub type Loss = shed | cut
+
 // Joints are numbered from the base of their stem.
 pub type Joint = Int where it >= 1
 
@@ -27,6 +29,9 @@ pub type Site = soil | joint(stem: Text, number: Joint)
 // One mention of an organ in one date's list.
 pub data Sighting { name: Text, kind: Kind, site: Site, date: Date, source: Source }
 
+// One name on a line such as `shed: L1, L2`.
+pub data LossLine { name: Text, loss: Loss, date: Date, source: Source }
+
 // The first line to name one of a plant's dates.
 pub data Heading { visit: Visit, source: Source }
 
@@ -37,8 +42,10 @@ pub type Record {
   pub readonly arrangement: Arrangement? = none,
   pub readonly headings: Map<Date, Heading> = Map(),
   pub readonly sightings: List<Sighting> = [],
+  pub readonly loss_lines: List<LossLine> = [],
 }
   claim every sighting in @sightings { @headings.has(sighting.date) }
+  claim every line in @loss_lines { @headings.has(line.date) }
 
 pub data Notes { records: Map<Text, Record> = Map() }
 
@@ -70,7 +77,13 @@ pub fn Notes.read(edit self, file: Str, text: Str) {
       "date" => date = record.add_heading(rest, source)
       else => {
         day = date else fail Mistake { source, message: "expected `date YYYY-MM-DD` first" }
-        record.sightings.append(parse_organs(line, day, source))
+
+        // A stem may be called `shed` or `cut`, but its lines have a joint before the colon.
+        if line.cut(':') is (place, some(names)) and Loss.from_name(place.trim()) is some(loss) {
+          record.loss_lines.append(parse_losses(names, loss, day, source))
+        } else {
+          record.sightings.append(parse_organs(line, day, source))
+        }
       }
     }
   }
@@ -140,6 +153,22 @@ fn parse_organs(line: Str, date: Date, source: Source) -> List<Sighting> {
   }
 
   sightings
+}
+
+// Reads the names in a line such as "shed: L1, L2".
+fn parse_losses(names: Str, loss: Loss, date: Date, source: Source) -> List<LossLine> {
+  claim if succeeds {
+    every line in result { line.date == date }
+  }
+
+  var found = List<LossLine>()
+  for item in names.split(',') {
+    [name] = item.words().list()
+      else fail Mistake { source, message: "expected just names, such as `{loss.name}: L1, L2`" }
+    found.push(LossLine { name, loss, date, source })
+  }
+
+  found
 }
 
 fn parse_site(place: Str, source: Source) -> Site {

@@ -105,6 +105,21 @@ test "a wrong list is refused with its line" {
     == "n:3: expected a kind and a name, such as `leaf L3`"
 }
 
+test "a loss line names organs, and a stem may still be called shed or cut" {
+  record =
+    read("{heading}shed: L1,L2\ncut : cut\ncut 1: stem shed\nshed 2: leaf L").records.values()[0]
+  expect record.loss_lines.map(line => (line.name, line.loss, line.date, line.source.line))
+    == [("L1", :shed, march(1), 3), ("L2", :shed, march(1), 3), ("cut", :cut, march(1), 4)]
+  expect record.sightings.map(seen => seen.site) == [:joint("cut", 1), :joint("shed", 2)]
+}
+
+test "a wrong loss line is refused with its line" {
+  expect complaint("plant A\nshed: L1") == "n:2: expected `date YYYY-MM-DD` first"
+
+  names = each("", "L1,", "L1 L2", "leaf L1")
+  expect complaint("{heading}cut: {names}") == "n:3: expected just names, such as `cut: L1, L2`"
+}
+
 test "a joint is a whole number from 1 up" {
   number = each("0", "-1", "1.5", "two", "9223372036854775808")
   expect complaint("{heading}main {number}: leaf L1")

@@ -1,6 +1,6 @@
 // One plant's whole history: every organ that it ever had, and what each date's list says of it.
 import time { Date }
-import ./endings
+import ./endings { Ending }
 import ./notes { Arrangement, Joint, Kind, Visit }
 import ./timeline { Status, Timeline }
 
@@ -20,8 +20,9 @@ pub type Plant {
   // Each organ's order as a branch. A bud has the order that it would have if it grew out.
   pub readonly orders: List<Size>,
 
-  // The stage at which each organ is lost, or the number of stages if it never is.
-  pub readonly ends: List<Size>,
+  // What the notes say of each organ's loss if they name it, and how each is lost in any case.
+  pub readonly loss_lines: List<Ending?>,
+  pub readonly endings: List<Ending>,
 }
   claim is_tree(@organs, @dates.size) and @visits.size == @dates.size
   claim has_orders(@organs, @orders)
@@ -106,17 +107,18 @@ pub fn Plant.new(
   take dates: List<Date>,
   take visits: List<Visit>,
   take organs: List<Organ>,
+  take loss_lines: List<Ending?>,
 ) -> Plant {
-  require is_tree(organs, dates.size), visits.size == dates.size
+  require is_tree(organs, dates.size), visits.size == dates.size, loss_lines.size == organs.size
   proved require every organ in organs { not organ.timeline.stages.has(:implied) }
 
   claim if succeeds { keeps_the_lists(old organs, result.organs) }
 
   imply_stems(edit organs, dates.size)
+  ends = endings.decide(organs, visits, loss_lines)
   check_bearers(organs, dates)
   orders = branch_orders(organs, dates.size)
-  ends = organs.map(organ => endings.end_of(organ.timeline, visits))
-  Plant { name, arrangement, dates, visits, organs, orders, ends }
+  Plant { name, arrangement, dates, visits, organs, orders, loss_lines, endings: ends }
 }
 
 // Marks each stem as implied on the dates when it's missing but something on it isn't. Going from
@@ -179,15 +181,20 @@ pub fn Plant.status(self, organ: Size, stage: Size) -> Status {
 
   spec own = @organs[organ].timeline
   claim (result is :to_come) == not own.is_known_in(0, stage + 1)
-  claim (result is :shed) == (stage >= @ends[organ])
-  claim (result is :seen) == (stage < @ends[organ] and own.is_seen(stage, @visits))
+  claim (result is :shed) == (stage >= @endings[organ].stage and @endings[organ].loss is :shed)
+  claim (result is :cut) == (stage >= @endings[organ].stage and @endings[organ].loss is :cut)
+  claim (result is :seen) == (stage < @endings[organ].stage and own.is_seen(stage, @visits))
 
   // Nobody is told that an organ fell off when a later list has it.
   claim every later in stage..@dates.size {
-    if own.stages[later] is :listed(_) { result is not :shed }
+    if own.stages[later] is :listed(_) { result is not :shed | :cut }
   }
 
-  if stage >= @ends[organ] { return :shed }
+  ending = @endings[organ]
+  if stage >= ending.stage {
+    return if ending.loss is :cut { :cut } else { :shed }
+  }
+
   timeline = @organs[organ].timeline
   if timeline.is_seen(stage, @visits) { return :seen }
   if timeline.stages[..stage + 1].all(evidence => evidence is :missing) {
@@ -201,23 +208,25 @@ pub fn Plant.is_newly_lost(self, organ: Size, stage: Size) -> Bool {
   require organ < @organs.size, stage < @dates.size
 
   claim result
-    == (stage > 0 and @status(organ, stage - 1).is_standing() and @status(organ, stage) is :shed)
+    == (stage > 0
+      and @status(organ, stage - 1).is_standing()
+      and @status(organ, stage) is :shed | :cut)
 
-  stage == @ends[organ]
+  stage == @endings[organ].stage
 }
 
 // No organ vanishes without fading first, and none fades twice.
 pub proof fn fades_once(plant: Plant, organ: Size, stage: Size) {
   require organ < plant.organs.size, stage < plant.dates.size
 
-  claim (plant.status(organ, stage) is :shed)
+  claim (plant.status(organ, stage) is :shed | :cut)
     == any at in 0..stage + 1 { plant.is_newly_lost(organ, at) }
   claim every at in 0..stage {
     not (plant.is_newly_lost(organ, at) and plant.is_newly_lost(organ, stage))
   }
 }
 
-// Nothing that's still there hangs from a stem that's marked shed, or that's still to come.
+// Nothing that's still there hangs from a stem that's marked shed or cut, or that's still to come.
 pub proof fn nothing_floats(plant: Plant, organ: Size, stage: Size) {
   require organ < plant.organs.size, stage < plant.dates.size
 

@@ -15,6 +15,7 @@ fn plant_of(organs: [(Size?, Str)], visits: Str = "") -> Plant {
       base: parent.map(stem => Base { stem, joint: 1 }),
       timeline: timeline_of(letters),
     }),
+    List.filled(organs.size, none),
   )
 }
 

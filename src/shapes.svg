@@ -16,8 +16,8 @@ text { font-family: Helvetica, Arial, sans-serif; font-size: 14px; fill: #33302a
 .flower { fill: #ec5f9b; stroke: #a12560 }
 .unobserved { fill: #ffffff; stroke: #4d6275; stroke-dasharray: 2.5 1.5 }
 .unobserved .axis, .unobserved .swelling { stroke-dasharray: 7 6; stroke-linecap: butt }
-.shed { fill: #f3e4d3; stroke: #d6b592 }
-.shed .axis, .shed .swelling { stroke: #e2c9ac }
+.shed, .cut { fill: #f3e4d3; stroke: #d6b592 }
+.shed .axis, .shed .swelling, .cut .axis, .cut .swelling { stroke: #e2c9ac }
 .stem { stroke-dasharray: none }
 .stem.seen, .stem.new { fill: #ffffff; stroke: #33302a }
 .glow { fill: none; stroke: #ffdf5e; stroke-width: 9; stroke-linecap: round; stroke-linejoin: round }

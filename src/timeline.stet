@@ -6,14 +6,25 @@ import ./notes { Kind, Visit }
 // something that grows from it, however far up.
 pub type Evidence = missing | implied | listed(Kind)
 
-pub type Status = to_come | seen | unobserved | shed
+pub type Status = to_come | seen | unobserved | shed | cut
 
 pub fn Status.is_standing(self) -> Bool { self is :seen | :unobserved }
+
+pub fn Status.is_lost(self) -> Bool { self is :shed | :cut }
 
 pub data Timeline { stages: List<Evidence> }
 
 pub spec fn Timeline.is_known_in(self, from: Int, to: Int) -> Bool {
   any at in 0..@stages.size { from <= at < to and @stages[at] is not :missing }
+}
+
+// Returns the stage after the last at which the organ is known to be there.
+pub fn Timeline.known_until(self) -> Size {
+  claim @is_known_in(result - 1, result) and not @is_known_in(result, @stages.size)
+
+  last = @stages.find_last_where(evidence => evidence is not :missing)
+    else panic("every organ was sighted")
+  last + 1
 }
 
 // The organ is listed at this stage, or else at an earlier one with no full list after it.

@@ -1,0 +1,69 @@
+// Matches a plant's loss lines with its organs, and finds the line at fault when they clash.
+import time { Date }
+import ./endings { Clash, Ending }
+import ./notes { LossLine, Mistake, Record, Sighting }
+import ./plant { Organ }
+
+pub type Losses = Map<Text, LossLine>
+
+pub fn by_name(all: [LossLine]) -> Losses {
+  var losses = Losses()
+  for line in all.sorted_by(each => each.date) {
+    if losses.get(line.name) is some(earlier) {
+      fail mistake(line, "was already {describe(earlier)}")
+    }
+
+    losses[line.name] = line
+  }
+
+  losses
+}
+
+// Returns the ending that the loss lines give each organ.
+pub fn by_organ(losses: Losses, organs: [Organ], dates: [Date]) -> List<Ending?> {
+  names = Set.of(organs.map(organ => organ.name))
+  for name, line in losses {
+    if not names.has(name) { fail mistake(line, "isn't known before {line.date}") }
+  }
+
+  organs.map(organ => losses.get(organ.name).map(line => Ending {
+    stage: dates.partition_point(date => date < line.date),
+    loss: line.loss,
+  }))
+}
+
+pub fn explain(clash: Clash, losses: Losses, record: Record) -> Mistake {
+  match clash {
+    :not_yet_known(name) => {
+      line = losses.get(name) else panic("a clash is with a loss line")
+      first = record.sightings.filter(seen => seen.name == name).min_by(seen => seen.date)
+        else panic("every organ was sighted")
+      mistake(line, "isn't known before {line.date}, as it's first listed at {first.source}")
+    }
+    :outlived(name, branch) => {
+      line = losses.get(name) else panic("a clash is with a loss line")
+      listings = record.sightings.filter(seen => branch.has(seen.name) and seen.date >= line.date)
+      if listings.min_by(seen => seen.date) is some(seen) { return listed_after(seen, line) }
+
+      later = losses.values()
+          .first_where(other => branch.has(other.name) and other.date > line.date)
+        else panic("a list or a loss line outlived it")
+      mistake(later, "went with {name}, which was {describe(line)}")
+    }
+  }
+}
+
+// The line names the sighting's organ, or a stem that it's on.
+pub fn listed_after(sighting: Sighting, line: LossLine) -> Mistake {
+  subject = if sighting.name == line.name { "it" } else { "it's on {line.name}, which" }
+  Mistake {
+    source: sighting.source,
+    message: "{sighting.name} can't be listed for {sighting.date}: {subject} was {describe(line)}",
+  }
+}
+
+fn describe(line: LossLine) -> Text { "{line.loss.name} on {line.date}, at {line.source}" }
+
+fn mistake(line: LossLine, complaint: Str) -> Mistake {
+  Mistake { source: line.source, message: "{line.name} {complaint}" }
+}
