@@ -1,4 +1,4 @@
-# Two plants from bench 4, listed once a week.
+# Three plants from bench 4, listed about once a week.
 
 plant Basil 7
 leaves paired
@@ -111,3 +111,28 @@ E 1: leaf E1, stem H
 E 2: leaf E2
 G 1: leaf G1
 H 1: leaf H1
+
+# Only its first list is a full one.
+plant Tomato 3
+leaves alternate
+
+date 2027-03-01
+soil: stem main
+main 1: leaf L1
+main 2: leaf L2, stem S1
+main 3: leaf L3, bud S2
+main 4: leaf L4, bud F1
+S1 1: leaf S1a
+
+date 2027-03-04 partial
+main 4: flower F1
+
+# The sucker S1 was pinched out.
+date 2027-03-08 changes
+S2 1: leaf S2a
+main 5: leaf L5, flower F2
+cut: S1
+
+date 2027-03-15 changes
+S2 2: leaf S2b, flower F3
+shed: L1

@@ -5,6 +5,7 @@ import ./growth { Figure }
 import ./layout { Point, Pose }
 import ./notes { Kind }
 import ./plant { Plant }
+import ./timeline { Status }
 
 // Every organ's outline fits this close to its joint, which is under half of the distance between
 // joints.
@@ -18,13 +19,23 @@ const handle_rise = 18.0
 // How far a stem goes on past its last joint.
 const tip_length = 13.0
 
-// How far from its joint a shed organ's cross is.
+// How far from its joint a lost organ's mark is.
 const scar_distance = 12.0
 
 // The outlines that organs share, which point up from their joints.
 pub const shapes: Html = embed "shapes.svg"
 
-pub type Shape = leaf | bud | flower | leaf_glow | bud_glow | flower_glow | joint | gap
+pub type Shape =
+  | leaf
+  | bud
+  | flower
+  | leaf_glow
+  | bud_glow
+  | flower_glow
+  | joint
+  | gap
+  | scar
+  | stump
 
 // Returns the class that sets a stem's color and width. High orders reuse the colors.
 pub fn order_class(order: Size) -> Text {
@@ -37,7 +48,7 @@ pub fn draw_stage(plant: Plant, figures: [Figure]) -> Html {
   for figure in figures {
     outline = draw_organ(figure, plant.orders[figure.organ])
     body: Html = if figure.has_body { outline.body } else { "" }
-    scar: Html = if figure.has_scar { draw_scar(figure.pose) } else { "" }
+    scar: Html = if figure.has_scar { draw_scar(figure.pose, figure.status) } else { "" }
     if figure.is_new { glows.push(outline.glow) }
 
     state = state_of(figure)
@@ -82,9 +93,11 @@ pub fn put_shape(shape: Shape, pose: Pose) -> Html {
   "<use href=\"#{shape}\" transform=\"{transform}\"/>"
 }
 
-// The cross doesn't turn with its organ, since at some angles it would read as a plus sign.
-pub fn draw_scar(pose: Pose) -> Html {
-  "<use href=\"#scar\" transform=\"translate({ahead(pose, scar_distance)})\"/>"
+// A shed organ leaves a cross, and a cut one a square. Neither turns with its organ, since at some
+// angles the cross would read as a plus sign.
+pub fn draw_scar(pose: Pose, status: Status) -> Html {
+  shape = if status is :cut { Shape.stump } else { Shape.scar }
+  "<use href=\"#{shape}\" transform=\"translate({ahead(pose, scar_distance)})\"/>"
 }
 
 fn draw_stem(stem: Figure, order: Size) -> Outline {

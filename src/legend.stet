@@ -5,7 +5,7 @@ import ./layout { Point, Pose }
 
 const entry_width = 175
 const line_height = 30
-const entries_per_line = 5
+const entries_per_line = 6
 
 pub const width = entry_width * entries_per_line
 pub const height = line_height * 2
@@ -19,16 +19,19 @@ table Entry  | label: Str {
   flower     | "flowering"
   new        | "new"
   unobserved | "unobserved"
+  joint      | "joint"
   shed       | "newly shed"
   scar       | "shed earlier"
-  joint      | "joint"
+  cut        | "newly cut"
+  stump      | "cut earlier"
   swelling   | "one crowded joint"
   gap        | "bare joints left out"
 }
 
 fn sample(entry: Entry) -> Html {
   leaf = put_shape(:leaf, sideways)
-  scar = drawing.draw_scar(sideways)
+  scar = drawing.draw_scar(sideways, :shed)
+  stump = drawing.draw_scar(sideways, :cut)
   middle = Pose { ..sideways, point: Point { x: 13, y: 0 } }
   match entry {
     :leaf => "<g class=\"leaf\">{leaf}</g>"
@@ -38,6 +41,8 @@ fn sample(entry: Entry) -> Html {
     :unobserved => "<g class=\"leaf unobserved\">{leaf}</g>"
     :shed => "<g class=\"leaf shed\">{leaf}{scar}</g>"
     :scar => scar
+    :cut => "<g class=\"leaf cut\">{leaf}{stump}</g>"
+    :stump => stump
     :joint => on_stem(put_shape(:joint, middle))
     :swelling => on_stem("<path class=\"swelling\" d=\"M8 0H18\"/>")
     :gap => on_stem(put_shape(:gap, middle))

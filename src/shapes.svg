@@ -31,5 +31,6 @@ text { font-family: Helvetica, Arial, sans-serif; font-size: 14px; fill: #33302a
 <path id="flower_glow" class="glow" d="M-7.9-20.9A22.4 22.4 0 0 1 7.9-20.9A8.5 8.5 0 1 1-7.9-20.9Z"/>
 <circle id="joint" r="2.6" stroke-width="1.1"/>
 <path id="scar" d="M-3.5-3.5L3.5 3.5M3.5-3.5L-3.5 3.5" fill="none" stroke="#b3401f" stroke-width="1.8" stroke-linecap="round"/>
+<path id="stump" d="M-3-3L3-3V3L-3 3Z" fill="#b3401f" stroke="none"/>
 <g id="gap"><path d="M-8 2.5L8-2.5" stroke="#fffdf7" stroke-width="6"/><path d="M-7 5.2L7 .8M-7-.8L7-5.2" stroke="#33302a" stroke-width="1.2"/></g>
 </defs>

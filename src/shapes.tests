@@ -6,6 +6,7 @@ import math { tau }
 import vectors { vec2 }
 import ./drawing { Shape, organ_reach }
 import ./layout { Point, Pose }
+import ./timeline { Status }
 import ./viewer { Spot, numbers_in, style_width }
 
 const steps = 64
@@ -138,15 +139,16 @@ test "the ruler follows curves, arcs, corners and the widths of lines" {
 
 test "every outline stays within an organ's reach of its joint" {
   measured = reaches(drawing.shapes.text())
-  expect Set.of(measured.keys()) == Set.of(Shape.all.map(shape => "{shape.name}") + ["scar"])
+  expect Set.of(measured.keys()) == Set.of(Shape.all.map(shape => "{shape.name}"))
   expect measured.filter((_, reach) => reach > F64(organ_reach)).is_empty()
 }
 
-test "a cross stays within reach too, whichever way its organ pointed" {
+test "a cross or a square stays within reach too, whichever way its organ pointed" {
+  (status, shape) = each((Status.shed, "scar"), (Status.cut, "stump"))
   for angle in 0..360 by 5 {
-    scar = drawing.draw_scar(Pose { point: Point { x: 0, y: 0 }, angle: F64(angle) })
-    [x, y] = numbers_in(scar.text()) else panic("a cross is only shifted")
-    expect reaches(drawing.shapes.text(), vec2(-x, -y))["scar"] <= F64(organ_reach)
+    scar = drawing.draw_scar(Pose { point: Point { x: 0, y: 0 }, angle: F64(angle) }, status)
+    [x, y] = numbers_in(scar.text()) else panic("a mark is only shifted")
+    expect reaches(drawing.shapes.text(), vec2(-x, -y))[shape] <= F64(organ_reach)
   }
 }
 

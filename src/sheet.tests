@@ -59,6 +59,16 @@ test "a shed branch fades for one date, and then leaves one scar" {
   expect panels[3].organ("M") is none
 }
 
+test "a cut branch fades and leaves the tally as a shed one does, but has its own mark" {
+  lists = "main 1: stem S\nS 1: leaf M\ndate 2027-03-08 changes\ncut: S\ndate 2027-03-15 changes"
+  panels = panels_of(draw([one_date_plant("alternate", lists)]))
+  expect marks(panels[1])
+    == ["M: leaf cut: leaf", "S: stem cut: joint stump", "main: stem seen: joint"]
+  expect marks(panels[2]) == ["S: stem cut: stump", "main: stem seen: joint"]
+  expect panels[1].organ("S")?.title == "S: order 1 stem on main 1, cut"
+  expect panels.map(panel => panel.texts[2]) == ["1", "0", "0"]
+}
+
 test "a partial date's panel says so, and no other does" {
   lists = "date 2027-03-04 partial\nmain 1: flower F\ndate 2027-03-08 changes"
   panels = panels_of(draw([one_date_plant("alternate", lists)]))

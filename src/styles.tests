@@ -82,7 +82,7 @@ test "the thick stretch of an unobserved stem is dashed too" {
 
 type OrganCount = Int where 1 <= it <= 12
 
-test "all of an organ is dashed just when it's unobserved, and faded just when it's shed" (
+test "all of an organ is dashed just when it's unobserved, and faded just when it's lost" (
   seed: u32,
   organ_count: OrganCount,
 ) {
@@ -90,7 +90,7 @@ test "all of an organ is dashed just when it's unobserved, and faded just when i
     expect look(part)
       == if part.any(classes => classes.has("unobserved")) {
         "strong dashed"
-      } else if part.any(classes => classes.has("shed")) {
+      } else if part.any(classes => classes.has("shed") or classes.has("cut")) {
         "faded solid"
       } else {
         "strong solid"
@@ -107,6 +107,8 @@ test "the key shows each mark as README.md describes it" {
     ("unobserved", "#leaf", "strong dashed"),
     ("newly shed", "#leaf #scar", "faded solid"),
     ("shed earlier", "#scar", ""),
+    ("newly cut", "#leaf #stump", "faded solid"),
+    ("cut earlier", "#stump", ""),
   )
 
   key = legend.draw().text()

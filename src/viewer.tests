@@ -93,9 +93,11 @@ pub fn numbers_in(text: Str) -> List<F64> {
   text.split_in(separators).filter_map(word => word.to_float())
 }
 
+fn is_scar(shape: Str) -> Bool { shape is "scar" | "stump" }
+
 // Returns where an organ that isn't just a scar meets its stem, with y going down.
 pub fn Drawn.base(self) -> (F64, F64)? {
-  if @shapes == ["scar"] { return none }
+  if @shapes.all(shape => is_scar(shape)) { return none }
   numbers = numbers_in(if @path.is_empty() { @transforms[0] } else { @path })
   (numbers[0], numbers[1])
 }
@@ -115,7 +117,7 @@ pub fn Drawn.direction(self) -> Spot {
 }
 
 pub fn Drawn.scar(self) -> Spot? {
-  numbers = numbers_in(@transforms[try @shapes.find("scar")])
+  numbers = numbers_in(@transforms[try @shapes.find_where(shape => is_scar(shape))])
   vec2(numbers[0], numbers[1])
 }
 
