@@ -64,8 +64,9 @@ type OrganCount = Int where 1 <= it <= 30
 test "the table and the picture agree on every organ, glow and tally" (
   seed: u32,
   organ_count: OrganCount,
+  is_short: Bool,
 ) {
-  subject = plant_from(model.make_up(seed, organ_count).notes(seed))
+  subject = plant_from(model.make_up(seed, organ_count, is_short).notes(seed))
   all = rows_of(subject)
   expect all.map(row => (row[0], row[2])).is_sorted()
   for stage, panel in panels_of(sheet.draw([subject])) {
@@ -77,6 +78,9 @@ test "the table and the picture agree on every organ, glow and tally" (
     branches = rows.filter(row => row[6] is not "" | "0" and row[7] is "seen" | "unobserved")
     counts = List.filled_by(panel.bars.size, at => branches.count(row => row[6] == "{at + 1}"))
     expect counts.sum() == branches.size
-    for at, count in counts { expect panel.texts[2 * at + 2] == "{count}" }
+    for at, count in counts {
+      label = panel.texts.find("order {at + 1}:") else panic("a bar has a label")
+      expect panel.texts[label + 1] == "{count}"
+    }
   }
 }

@@ -151,9 +151,11 @@ test "two buds that will be a narrow fork don't look like one" {
   expect (middle(buds[0]) - middle(buds[1])).length() >= bud_width
 }
 
-test "no organ or cross hides another" (seed: u32, organ_count: OrganCount) {
+test "no organ or cross hides another" (seed: u32, organ_count: OrganCount, is_short: Bool) {
   set_time_limit(120s)
-  for panel in panels_of(sheet.draw([plant_from(model.make_up(seed, organ_count).notes(seed))])) {
+  for panel in panels_of(sheet.draw([
+    plant_from(model.make_up(seed, organ_count, is_short).notes(seed)),
+  ])) {
     middles = panel.organs.map(organ => middle(organ))
     for at, spot in middles {
       expect middles[..at].all(other => (other - spot).length() >= bud_width)

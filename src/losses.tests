@@ -1,4 +1,8 @@
+import random
+import ./census
 import ./helpers { plant_from }
+import ./model { Model, date_count }
+import ./sheet
 
 // What follows begins on line 8.
 const first_week = """
@@ -83,4 +87,67 @@ test "nothing can be listed on a lost organ, however far up" {
 test "a stem that's known from what's on it can't be first listed as it's lost" {
   expect complaint("U 1: leaf M\ndate 2027-03-08\nmain 2: stem U\ncut: U")
     == "n:10: U can't be listed for 2027-03-08: it was cut on 2027-03-08, at n:11"
+}
+
+type OrganCount = Int where 1 <= it <= 12
+
+test "any one more loss line is accepted, or else named in the refusal" (
+  seed: u32,
+  organ_count: OrganCount,
+) {
+  made_up = model.make_up(seed, organ_count, is_short: true)
+  notes = made_up.notes(seed)
+  added = "n:{notes.lines().size + 2}"
+  for at in 0..organ_count {
+    for date in 0..date_count {
+      _ = plant_from("{notes}{made_up.heading(date)}\ncut: o{at}") catch e {
+        expect not made_up.can_lose(at, date)
+        expect "{e.source}" == added or e.message.ends_with(", at {added}")
+        continue
+      }
+
+      expect made_up.can_lose(at, date)
+    }
+  }
+}
+
+// Returns notes that overlook nothing of this plant. With a seed, most later dates are written as
+// changes, and some of those also say what they needn't.
+fn complete_notes(made_up: Model, seed: u32?) -> Text {
+  var rng = random.new(seed else 0), notes = "plant A\nleaves {made_up.leaves}\n"
+  for date in 0..date_count {
+    is_full = date == 0 or seed is none or rng.below(5) == 0
+    notes.add("date 2027-03-0{date + 1}{if is_full { "" } else { " changes" }}\n")
+    for at, organ in made_up.organs {
+      is_wordy = rng.below(4) == 0
+      kind = made_up.kind(at, date) else continue
+      if made_up.is_standing(at, date) {
+        if is_full or is_wordy or needs_listing(made_up, at, date) {
+          notes.add(made_up.listing(at, kind))
+        }
+      } else if not is_full and made_up.is_standing(at, date - 1) {
+        is_alone = organ.parent.map(parent => made_up.is_standing(parent, date)) else true
+        if is_alone or is_wordy { notes.add("shed: o{at}\n") }
+      }
+    }
+  }
+
+  notes
+}
+
+// A bud that has begun to bear something is known to be a stem.
+fn needs_listing(made_up: Model, at: Size, date: Int) -> Bool {
+  before = made_up.kind(at, date - 1) else return true
+  made_up.kind(at, date) != before and not made_up.bears(at, date)
+}
+
+test "with nothing overlooked, lists of changes give the same picture and table as full ones" (
+  seed: u32,
+  organ_count: OrganCount,
+) {
+  made_up = model.make_up(seed, organ_count)
+  full = plant_from(complete_notes(made_up, none))
+  short = plant_from(complete_notes(made_up, seed))
+  expect census.write([short]) == census.write([full])
+  expect sheet.draw([short]) == sheet.draw([full])
 }

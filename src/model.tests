@@ -4,10 +4,20 @@ import random
 pub const date_count = 5
 
 // The main stem is the first organ, and has no parent.
-pub data Organ { parent: Size?, joint: Int, final_kind: Text, opens: Int, listed: List<Bool> }
-pub data Model { leaves: Text, organs: List<Organ> }
+pub data Organ {
+  parent: Size?,
+  joint: Int,
+  final_kind: Text,
+  opens: Int,
+  listed: List<Bool>,
+  loss_line: (Int, Text)? = none,  // its date, and shed or cut
+}
 
-pub fn make_up(seed: u32, organ_count: Size) -> Model {
+// `words` has what follows each date in its heading.
+pub data Model { leaves: Text, organs: List<Organ>, words: List<Text> }
+
+// Unless `is_short`, all of the dates are plain, and there are no loss lines.
+pub fn make_up(seed: u32, organ_count: Size, is_short: Bool = false) -> Model {
   var rng = random.new(seed)
   leaves = if rng.below(2) == 0 { "alternate" } else { "paired" }
   joint_count = 1 + rng.below(5)
@@ -29,7 +39,36 @@ pub fn make_up(seed: u32, organ_count: Size) -> Model {
     if is_stem { stems.push(at) }
   }
 
-  Model { leaves, organs }
+  var made_up = Model { leaves, organs, words: List.filled(date_count, "") }
+  if is_short { made_up.shorten(edit rng) }
+  made_up
+}
+
+fn Model.shorten(edit self, edit rng: random.Rng) {
+  for date in 1..date_count { @words[date] = ["", "changes", "partial"][rng.below(3)] }
+
+  // Few stems could be lost if most of what's on them was listed to the end.
+  for at in 0..@organs.size {
+    last = rng.below(date_count)
+    if not @organs[at].listed[..last + 1].has(true) { @organs[at].listed[last] = true }
+    for date in last + 1..date_count { @organs[at].listed[date] = false }
+  }
+
+  for at in reverse 0..@organs.size {
+    date = rng.below(date_count)
+    if @can_lose(at, date) {
+      @organs[at].loss_line = (date, ["shed", "cut"][rng.below(2)])
+    }
+  }
+}
+
+// Says whether one more loss line would be accepted.
+pub fn Model.can_lose(self, at: Size, date: Int) -> Bool {
+  for earlier in 0..date {
+    if @taken(at, earlier) is not none { return false }
+  }
+
+  @organs[at].loss_line is none and @was_there(at, 0, date) and not @has_to_stand(at, date)
 }
 
 // The dates and the lines are shuffled, as their order mustn't matter.
@@ -38,24 +77,31 @@ pub fn Model.notes(self, seed: u32) -> Text {
   for date in 0..date_count {
     var lines = List<Text>()
     for at, organ in @organs {
-      if not organ.listed[date] { continue }
-      site = if organ.parent is some(parent) { "o{parent} {organ.joint}" } else { "soil" }
-      lines.push("{site}: {@listed_kind(at, date)} o{at}\n")
+      if organ.listed[date] { lines.push(@listing(at, @listed_kind(at, date))) }
+      if organ.loss_line is some((day, word)) and day == date { lines.push("{word}: o{at}\n") }
     }
 
     rng.shuffle(edit lines)
-    lists.push("date 2027-03-0{date + 1}\n{lines.join("")}")
+    lists.push("{@heading(date)}\n{lines.join("")}")
   }
 
   rng.shuffle(edit lists)
   "plant A\nleaves {@leaves}\n{lists.join("")}"
 }
 
+pub fn Model.heading(self, date: Int) -> Text { "date 2027-03-0{date + 1} {@words[date]}".trim() }
+
+pub fn Model.listing(self, at: Size, kind: Str) -> Text {
+  organ = @organs[at]
+  site = if organ.parent is some(parent) { "o{parent} {organ.joint}" } else { "soil" }
+  "{site}: {kind} o{at}\n"
+}
+
 fn Model.listed_kind(self, at: Size, date: Int) -> Str {
   if date >= @organs[at].opens or @has_borne(at, date) { @organs[at].final_kind } else { "bud" }
 }
 
-fn Model.bears(self, at: Size, date: Int) -> Bool {
+pub fn Model.bears(self, at: Size, date: Int) -> Bool {
   for child, organ in @organs {
     if organ.parent == at and (organ.listed[date] or @bears(child, date)) { return true }
   }
@@ -79,11 +125,40 @@ fn Model.was_there(self, at: Size, from: Int, to: Int) -> Bool {
   false
 }
 
-fn Model.is_standing(self, at: Size, date: Int) -> Bool {
-  @was_there(at, 0, date + 1) and @was_there(at, date, date_count)
+// It, or something on it, is listed on this date or later, or has a later loss line.
+fn Model.has_to_stand(self, at: Size, date: Int) -> Bool {
+  if @organs[at].listed[date..].has(true) { return true }
+  if @organs[at].loss_line is some((day, _)) and day > date { return true }
+  for child, organ in @organs {
+    if organ.parent == at and @has_to_stand(child, date) { return true }
+  }
+
+  false
 }
 
-fn Model.kind(self, at: Size, date: Int) -> Text? {
+// Returns the word of this date's nearest loss line, for the organ or a stem below it.
+fn Model.taken(self, at: Size, date: Int) -> Text? {
+  if @organs[at].loss_line is some((day, word)) and day == date { return word }
+  @taken(try @organs[at].parent, date)
+}
+
+pub fn Model.is_standing(self, at: Size, date: Int) -> Bool {
+  if not @was_there(at, 0, date + 1) { return false }
+  if @has_to_stand(at, date) { return true }
+  not @words[date].is_empty() and @is_standing(at, date - 1) and @taken(at, date) is none
+}
+
+fn Model.is_seen(self, at: Size, date: Int) -> Bool {
+  if @words[date] != "changes" { return @organs[at].listed[date] }
+  last_plain = @words[..date].find_last_where(word => word.is_empty()) else panic("the first is")
+  @is_standing(at, date) and @organs[at].listed[last_plain..date + 1].has(true)
+}
+
+fn Model.how_lost(self, at: Size, date: Int) -> Text {
+  if @is_standing(at, date - 1) { @taken(at, date) else "shed" } else { @how_lost(at, date - 1) }
+}
+
+pub fn Model.kind(self, at: Size, date: Int) -> Text? {
   if date < 0 { return none }
   if @has_borne(at, date) { return "stem" }
   if @organs[at].listed[date] { @listed_kind(at, date) } else { @kind(at, date - 1) }
@@ -97,7 +172,7 @@ pub fn Model.order(self, at: Size) -> Int {
 pub fn Model.mark(self, at: Size, date: Int) -> Text? {
   kind = try @kind(at, date)
   is_new = date > 0 and @kind(at, date - 1) != kind
-  if @organs[at].listed[date] {
+  if @is_seen(at, date) {
     return if is_new { "{kind} new" } else { "{kind} seen" }
   }
 
@@ -105,17 +180,17 @@ pub fn Model.mark(self, at: Size, date: Int) -> Text? {
     return if is_new { "{kind} unobserved new" } else { "{kind} unobserved" }
   }
 
-  if @has_scar(at, date) or @has_body(at, date) { "{kind} shed" } else { none }
+  if @has_scar(at, date) or @has_body(at, date) { "{kind} {@how_lost(at, date)}" } else { none }
 }
 
-// A shed organ is still drawn on the first date that it's gone.
+// A lost organ is still drawn on the first date that it's gone.
 pub fn Model.has_body(self, at: Size, date: Int) -> Bool {
   @is_standing(at, date) or @is_standing(at, date - 1)
 }
 
 pub fn Model.has_scar(self, at: Size, date: Int) -> Bool {
-  is_shed = @was_there(at, 0, date) and not @is_standing(at, date)
-  is_shed and if @organs[at].parent is some(parent) { @is_standing(parent, date) } else { true }
+  is_lost = @was_there(at, 0, date) and not @is_standing(at, date)
+  is_lost and if @organs[at].parent is some(parent) { @is_standing(parent, date) } else { true }
 }
 
 pub fn Model.tally(self, date: Int) -> List<Text> {

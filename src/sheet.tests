@@ -141,8 +141,12 @@ test "the picture has a key, and numbers each of the main stem's joints once" {
 
 type OrganCount = Int where 1 <= it <= 30
 
-test "every mark and tally matches a model of the spec" (seed: u32, organ_count: OrganCount) {
-  made_up = model.make_up(seed, organ_count)
+test "every mark and tally matches a model of the spec" (
+  seed: u32,
+  organ_count: OrganCount,
+  is_short: Bool,
+) {
+  made_up = model.make_up(seed, organ_count, is_short)
   panels = panels_of(draw([plant_from(made_up.notes(seed))]))
   expect panels.size == date_count
   for date, panel in panels {
@@ -150,11 +154,15 @@ test "every mark and tally matches a model of the spec" (seed: u32, organ_count:
     expect List.filled_by(organ_count, at => panel.organ("o{at}")?.class) == expected
     expect panel.organs.size == expected.count(mark => mark is not none)
     expect panel.glows.size == panel.organs.count(organ => organ.class.ends_with(" new"))
-    expect panel.texts == ["2027-03-0{date + 1}"] + made_up.tally(date)
+    day = "2027-03-0{date + 1}"
+    label: List<Text> = if made_up.words[date] == "partial" { ["{day} ", "partial"] } else { [day] }
+    expect panel.texts == label + made_up.tally(date)
     for at in 0..organ_count {
       drawn = panel.organ("o{at}") else continue
       expect (drawn.base() is not none) == made_up.has_body(at, date)
       expect (drawn.scar() is not none) == made_up.has_scar(at, date)
+      expect drawn.shapes.has("stump")
+        == (made_up.has_scar(at, date) and drawn.class.ends_with(" cut"))
     }
   }
 }
@@ -162,8 +170,12 @@ test "every mark and tally matches a model of the spec" (seed: u32, organ_count:
 // Returns a stem's line without the tip, which moves on as the stem grows.
 fn internodes(stem: viewer.Drawn) -> Str { stem.path.cut('L').0 }
 
-test "no organ moves or turns from date to date" (seed: u32, organ_count: OrganCount) {
-  panels = panels_of(draw([plant_from(model.make_up(seed, organ_count).notes(seed))]))
+test "no organ moves or turns from date to date" (
+  seed: u32,
+  organ_count: OrganCount,
+  is_short: Bool,
+) {
+  panels = panels_of(draw([plant_from(model.make_up(seed, organ_count, is_short).notes(seed))]))
   for date in 1..date_count {
     for before in panels[date - 1].organs {
       after = panels[date].organ(before.name()) else continue
@@ -182,8 +194,9 @@ test "no organ moves or turns from date to date" (seed: u32, organ_count: OrganC
 test "a shoot grows the way that its bud pointed, and a cross is where its organ was" (
   seed: u32,
   organ_count: OrganCount,
+  is_short: Bool,
 ) {
-  panels = panels_of(draw([plant_from(model.make_up(seed, organ_count).notes(seed))]))
+  panels = panels_of(draw([plant_from(model.make_up(seed, organ_count, is_short).notes(seed))]))
   for at in 0..organ_count {
     dates = panels.filter_map(panel => panel.organ("o{at}"))
     (x, y) = dates[0].base() else panic("an organ begins as a scar")
@@ -209,8 +222,9 @@ test "a plant stands at the same spot in each of its panels" (seed: u32, organ_c
 test "each organ has its kind's outline, its order's color, and its own glow" (
   seed: u32,
   organ_count: OrganCount,
+  is_short: Bool,
 ) {
-  made_up = model.make_up(seed, organ_count)
+  made_up = model.make_up(seed, organ_count, is_short)
   for panel in panels_of(draw([plant_from(made_up.notes(seed))])) {
     for at in 0..organ_count {
       drawn = panel.organ("o{at}") else continue
@@ -232,8 +246,12 @@ test "each organ has its kind's outline, its order's color, and its own glow" (
   }
 }
 
-test "organs are on their own stems, in the recorded order" (seed: u32, organ_count: OrganCount) {
-  made_up = model.make_up(seed, organ_count)
+test "organs are on their own stems, in the recorded order" (
+  seed: u32,
+  organ_count: OrganCount,
+  is_short: Bool,
+) {
+  made_up = model.make_up(seed, organ_count, is_short)
   for panel in panels_of(draw([plant_from(made_up.notes(seed))])) {
     bases = List.filled_by(organ_count, at => panel.organ("o{at}")?.base())
     for at, organ in made_up.organs {
@@ -275,8 +293,12 @@ test "stages go across and plants go down, apart and inside the picture" (
   }
 }
 
-test "an organ's caption gives its own stem and joint" (seed: u32, organ_count: OrganCount) {
-  made_up = model.make_up(seed, organ_count)
+test "an organ's caption gives its own stem and joint" (
+  seed: u32,
+  organ_count: OrganCount,
+  is_short: Bool,
+) {
+  made_up = model.make_up(seed, organ_count, is_short)
   for panel in panels_of(draw([plant_from(made_up.notes(seed))])) {
     for at, organ in made_up.organs {
       parent = organ.parent else continue

@@ -85,8 +85,11 @@ type OrganCount = Int where 1 <= it <= 12
 test "all of an organ is dashed just when it's unobserved, and faded just when it's lost" (
   seed: u32,
   organ_count: OrganCount,
+  is_short: Bool,
 ) {
-  for part in parts_of(sheet.draw([plant_from(model.make_up(seed, organ_count).notes(seed))])) {
+  for part in parts_of(sheet.draw([
+    plant_from(model.make_up(seed, organ_count, is_short).notes(seed)),
+  ])) {
     expect look(part)
       == if part.any(classes => classes.has("unobserved")) {
         "strong dashed"
