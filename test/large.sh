@@ -24,6 +24,22 @@ awk 'BEGIN {
 expect_count season.svg 'class="stage"' 2400
 expect_count season.svg 'class="stem new"' 2300
 
+# The same season, written as what changed.
+awk 'BEGIN {
+  for (plant = 1; plant <= 100; plant++) {
+    print "plant P" plant "\nleaves alternate\ndate 2027-03-01\nsoil: stem main"
+    for (day = 1; day <= 24; day++) {
+      if (day > 1) printf "date 2027-03-%02d changes\n", day
+      for (j = 1; j < day; j++) if (day - j <= 5) print "S" j " " day - j ": leaf L" j "-" day - j
+      print "main " day ": leaf L" day ", stem S" day
+    }
+  }
+}' > changes
+"$PROGRAM" changes | cmp - season.svg
+"$PROGRAM" --table season -o season.csv
+"$PROGRAM" --table changes | cmp - season.csv
+expect_count season.csv ',1,seen,yes' 2300
+
 # Each of 20,000 stems grows from the one before.
 awk 'BEGIN {
   print "plant Deep\nleaves alternate\ndate 2027-03-01\nsoil: stem S0"
@@ -31,6 +47,11 @@ awk 'BEGIN {
 }' > deep
 "$PROGRAM" deep -o deep.svg
 expect_count deep.svg 'S20000: order 20000 stem' 1
+
+# One cut takes them all.
+printf 'plant Deep\ndate 2027-03-08 partial\ncut: S1\n' > pruned
+"$PROGRAM" --table deep pruned -o deep.csv
+expect_count deep.csv ',cut,no' 20000
 
 # 32,767 stems, each of which forks in two.
 awk 'BEGIN {
@@ -47,3 +68,11 @@ awk 'BEGIN {
 }' > crowded
 "$PROGRAM" crowded -o crowded.svg
 expect_count crowded.svg ': flower on main' 20000
+
+# One line sheds them all.
+awk 'BEGIN {
+  printf "plant Crowded\ndate 2027-03-08 changes\nshed: F1"
+  for (n = 2; n <= 20000; n++) printf ", F%d", n
+}' > dropped
+"$PROGRAM" crowded dropped -o crowded.svg
+expect_count crowded.svg 'class="flower shed"' 20000
