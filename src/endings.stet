@@ -10,13 +10,86 @@ pub data Ending { stage: Size, loss: Loss }
 // it.
 pub type Clash = not_yet_known(name: Text) | outlived(name: Text, branch: Set<Text>)
 
+// The organ is known to be there before this stage, and never from then on.
+spec fn can_end_at(organ: Organ, stage: Int, stage_count: Int) -> Bool {
+  stage <= stage_count
+    and organ.timeline.is_known_in(0, stage)
+    and not organ.timeline.is_known_in(stage, stage_count)
+}
+
+// No organ is lost while a list still shows it to be there, and none outlasts its stem.
+pub spec fn fit_the_lists(endings: [Ending], organs: [Organ], stage_count: Int) -> Bool {
+  endings.size == organs.size and every at, organ in organs {
+    can_end_at(organ, endings[at].stage, stage_count)
+      and if organ.base is some(base) { endings[at].stage <= endings[base.stem].stage }
+  }
+}
+
+// An organ is lost by its own loss line, or with its stem, or else by being left off a full list.
+spec fn has_cause(
+  at: Int,
+  endings: [Ending],
+  organs: [Organ],
+  visits: [Visit],
+  line: Ending?,
+) -> Bool {
+  if line is some(own) {
+    endings[at] == own
+  } else if organs[at].base is some(base) and endings[base.stem].stage == endings[at].stage {
+    endings[at] == endings[base.stem]
+  } else {
+    endings[at].loss is :shed
+      and (endings[at].stage == visits.size or visits[endings[at].stage] is :full)
+  }
+}
+
+pub spec fn have_causes(
+  endings: [Ending],
+  organs: [Organ],
+  visits: [Visit],
+  loss_lines: [Ending?],
+) -> Bool {
+  loss_lines.size == organs.size
+    and every at in 0..organs.size { has_cause(at, endings, organs, visits, loss_lines[at]) }
+}
+
+// An organ with no loss line only gets past a full list if it's known then or later, or if
+// something on it gets past too.
+pub spec fn none_linger(
+  endings: [Ending],
+  organs: [Organ],
+  visits: [Visit],
+  loss_lines: [Ending?],
+) -> Bool {
+  every at, organ in organs {
+    every stage in 0..endings[at].stage {
+      if loss_lines[at] is none and visits[stage] is :full {
+        organ.timeline.is_known_in(stage, visits.size) or any child in 0..organs.size {
+          organs[child].base?.stem == at and endings[child].stage > stage
+        }
+      }
+    }
+  }
+}
+
 // `loss_lines` has the ending that the notes give for each organ, if they name it.
 pub fn decide(organs: [Organ], visits: [Visit], loss_lines: [Ending?]) -> List<Ending> {
   proved require is_tree(organs, visits.size), loss_lines.size == organs.size
 
-  earliest = earliest_ends(organs, loss_lines)
+  claim if succeeds { fit_the_lists(result, organs, visits.size) }
+  claim if succeeds { have_causes(result, organs, visits, loss_lines) }
+  claim if succeeds { none_linger(result, organs, visits, loss_lines) }
+
+  earliest = earliest_ends(organs, loss_lines, proof_only(visits.size))
   var endings = List<Ending>()
   for at, organ in organs {
+    invariant endings.size == at and every done in 0..at {
+      earliest[done] <= endings[done].stage <= visits.size
+        and has_cause(done, endings, organs, visits, loss_lines[done])
+        and (if organs[done].base is some(base) { endings[done].stage <= endings[base.stem].stage })
+        and every stage in earliest[done]..endings[done].stage { visits[stage] is not :full }
+    }
+
     left_off = Ending { stage: next_full(visits, earliest[at]), loss: :shed }
     endings.push(
       if loss_lines[at] is some(own) {
@@ -32,11 +105,42 @@ pub fn decide(organs: [Organ], visits: [Visit], loss_lines: [Ending?]) -> List<E
   endings
 }
 
+// Each end is as early as the lists allow, given the loss lines of the organs from `first` on.
+spec fn are_earliest(
+  ends: [Size],
+  organs: [Organ],
+  loss_lines: [Ending?],
+  stage_count: Int,
+  first: Int,
+) -> Bool {
+  ends.size == organs.size and every at, organ in organs {
+    can_end_at(organ, ends[at], stage_count)
+      and (if at >= first and organ.base is some(base) { ends[at] <= ends[base.stem] })
+      and if at >= first and loss_lines[at] is some(line) {
+        ends[at] == line.stage
+      } else {
+        organ.timeline.is_known_in(ends[at] - 1, stage_count) or any child in first..organs.size {
+          organs[child].base?.stem == at and ends[child] == ends[at]
+        }
+      }
+  }
+}
+
 // Returns the first stage at which each organ could be gone, as no list or loss line needs it or
 // anything on it to stand from then on.
-fn earliest_ends(organs: [Organ], loss_lines: [Ending?]) -> List<Size> {
+fn earliest_ends(
+  organs: [Organ],
+  loss_lines: [Ending?],
+  stage_count: ProofOnly<Size>,
+) -> List<Size> {
+  proved require is_tree(organs, stage_count), loss_lines.size == organs.size
+
+  claim if succeeds { are_earliest(result, organs, loss_lines, stage_count, 0) }
+
   var earliest = organs.map(organ => organ.timeline.known_until())
   for at in reverse 0..organs.size {
+    invariant are_earliest(earliest, organs, loss_lines, stage_count, at)
+
     organ = organs[at]
     if loss_lines[at] is some(line) {
       if organ.timeline.stages[..line.stage].all(evidence => evidence is :missing) {
@@ -64,6 +168,11 @@ fn branch_of(stem: Size, organs: [Organ]) -> Set<Text> {
 
 // Only a full list shows that an organ is gone by leaving it off.
 fn next_full(visits: [Visit], from: Size) -> Size {
+  require from <= visits.size
+
+  claim from <= result <= visits.size and (result == visits.size or visits[result] is :full)
+  claim every stage in from..result { visits[stage] is not :full }
+
   for stage in from..visits.size {
     if visits[stage] is :full { return stage }
   }

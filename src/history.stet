@@ -99,6 +99,9 @@ pub fn combine(record: Record) -> Plant {
   }
 
   claim if succeeds { shows_only(result, record.sightings) }
+  claim if succeeds {
+    losses.are_matched(record.loss_lines, result.loss_lines, result.organs, result.dates)
+  }
 
   arrangement = record.arrangement else fail Mistake {
     source: record.source,
@@ -111,6 +114,7 @@ pub fn combine(record: Record) -> Plant {
   sightings = by_organ(record.sightings, lost)
   organs = connect(find_main_stem(record, sightings), sightings, dates)
   loss_lines = losses.by_organ(lost, organs, dates)
+  prove losses.are_matched(record.loss_lines, loss_lines, organs, dates)
   combined = Plant(record.name, arrangement, dates, visits, organs, loss_lines) catch e {
     fail match e {
       Clash(clash) => losses.explain(clash, lost, record)
@@ -123,6 +127,12 @@ pub fn combine(record: Record) -> Plant {
 }
 
 fn visits_on(dates: [Date], record: Record) -> List<Visit> {
+  claim if succeeds {
+    result.size == dates.size
+      and (result.is_empty() or result[0] is :full)
+      and every stage, date in dates { record.headings.get(date)?.visit == result[stage] }
+  }
+
   headings = dates.map(date => record.headings.get(date) else panic("a date has a heading"))
   if headings.first() is some(first) and first.visit is not :full {
     fail Mistake {

@@ -7,6 +7,14 @@ import ./plant { Organ }
 pub type Losses = Map<Text, LossLine>
 
 pub fn by_name(all: [LossLine]) -> Losses {
+  claim if succeeds {
+    every line in all { result.get(line.name) == line }
+  }
+
+  claim if succeeds {
+    every name, line in result { line.name == name and all.has(line) }
+  }
+
   var losses = Losses()
   for line in all.sorted_by(each => each.date) {
     if losses.get(line.name) is some(earlier) {
@@ -19,8 +27,51 @@ pub fn by_name(all: [LossLine]) -> Losses {
   losses
 }
 
+// This is the ending that the line gives.
+spec fn is_ending_of(line: LossLine, ending: Ending?, dates: [Date]) -> Bool {
+  ending is some(given) and dates.get(given.stage) == line.date and given.loss == line.loss
+}
+
+// Every loss line reaches its organ, with its date, and none is made up.
+pub spec fn are_matched(
+  all: [LossLine],
+  endings: [Ending?],
+  organs: [Organ],
+  dates: [Date],
+) -> Bool {
+  endings.size == organs.size
+    and (every line in all {
+      any at, organ in organs {
+        organ.name == line.name and is_ending_of(line, endings[at], dates)
+      }
+    })
+    and every at, organ in organs {
+      endings[at] is none or any line in all {
+        line.name == organ.name and is_ending_of(line, endings[at], dates)
+      }
+    }
+}
+
 // Returns the ending that the loss lines give each organ.
 pub fn by_organ(losses: Losses, organs: [Organ], dates: [Date]) -> List<Ending?> {
+  proved require dates.is_sorted(), every _, line in losses { dates.has(line.date) }
+
+  claim if succeeds {
+    every name, _ in losses {
+      any organ in organs { organ.name == name }
+    }
+  }
+
+  claim if succeeds {
+    result.size == organs.size and every at, organ in organs {
+      if losses.get(organ.name) is some(line) {
+        is_ending_of(line, result[at], dates)
+      } else {
+        result[at] is none
+      }
+    }
+  }
+
   names = Set.of(organs.map(organ => organ.name))
   for name, line in losses {
     if not names.has(name) { fail mistake(line, "isn't known before {line.date}") }

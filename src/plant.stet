@@ -1,7 +1,7 @@
 // One plant's whole history: every organ that it ever had, and what each date's list says of it.
 import time { Date }
-import ./endings { Ending }
-import ./notes { Arrangement, Joint, Kind, Visit }
+import ./endings { Ending, fit_the_lists, have_causes, none_linger }
+import ./notes { Arrangement, Joint, Kind, Loss, Visit }
 import ./timeline { Status, Timeline }
 
 // The joint that an organ grows from. `stem` is a position among the plant's organs.
@@ -29,6 +29,9 @@ pub type Plant {
   claim stems_are_known_from(@organs, @dates.size, 0)
   claim is_implied_by_organs(@organs)
   claim only_stems_bear(@organs, @dates.size)
+  claim fit_the_lists(@endings, @organs, @dates.size)
+  claim have_causes(@endings, @organs, @visits, @loss_lines)
+  claim none_linger(@endings, @organs, @visits, @loss_lines)
 
 // The main stem comes first, and every other organ comes after its stem.
 pub fn is_tree(organs: [Organ], stage_count: Size) -> Bool {
@@ -113,6 +116,11 @@ pub fn Plant.new(
   proved require every organ in organs { not organ.timeline.stages.has(:implied) }
 
   claim if succeeds { keeps_the_lists(old organs, result.organs) }
+  claim if succeeds {
+    result.dates == old dates
+      and result.visits == old visits
+      and result.loss_lines == old loss_lines
+  }
 
   imply_stems(edit organs, dates.size)
   ends = endings.decide(organs, visits, loss_lines)
@@ -223,6 +231,66 @@ pub proof fn fades_once(plant: Plant, organ: Size, stage: Size) {
     == any at in 0..stage + 1 { plant.is_newly_lost(organ, at) }
   claim every at in 0..stage {
     not (plant.is_newly_lost(organ, at) and plant.is_newly_lost(organ, stage))
+  }
+
+  end = plant.endings[organ].stage
+  prove if end <= stage { plant.is_newly_lost(organ, end) }
+}
+
+// Returns how the nearest of this date's loss lines takes the organ, by its own name or a stem's.
+spec fn taken(plant: Plant, organ: Size, stage: Size) -> Loss? {
+  decreases organ
+
+  if organ >= plant.organs.size { return none }
+  if plant.loss_lines[organ] is some(line) and line.stage == stage { return line.loss }
+  taken(plant, (try plant.organs[organ].base).stem, stage)
+}
+
+// What a loss line takes never stands again.
+pub proof fn losses_last(plant: Plant, organ: Size, stage: Size, later: Size) {
+  require organ < plant.organs.size, stage <= later < plant.dates.size
+  decreases organ
+
+  claim if taken(plant, organ, stage) is not none { plant.status(organ, later) is :shed | :cut }
+
+  if plant.organs[organ].base is some(base) { losses_last(plant, base.stem, stage, later) }
+}
+
+// An organ is lost as the nearest loss line says. With no such line it's shed, and never on a short
+// date.
+pub proof fn losses_are_as_noted(plant: Plant, organ: Size, stage: Size) {
+  require organ < plant.organs.size, stage < plant.dates.size
+  decreases organ
+
+  claim if plant.is_newly_lost(organ, stage) {
+    (plant.status(organ, stage) is :cut) == (taken(plant, organ, stage) == :cut)
+      and (plant.visits[stage] is :full or taken(plant, organ, stage) is not none)
+  }
+
+  if plant.organs[organ].base is some(base) {
+    losses_last(plant, base.stem, stage, stage)
+    losses_are_as_noted(plant, base.stem, stage)
+  }
+}
+
+// With only plain dates and no loss lines, an organ is shed exactly when it was known to be there
+// on an earlier date, and isn't on this one or any later.
+pub proof fn plain_lists_decide_alone(plant: Plant, organ: Size, stage: Size) {
+  require organ < plant.organs.size, stage < plant.dates.size
+  require every visit in plant.visits { visit is :full }
+  require every line in plant.loss_lines { line is none }
+  decreases plant.organs.size - organ
+
+  spec own = plant.organs[organ].timeline
+  claim (plant.status(organ, stage) is :shed | :cut)
+    == (own.is_known_in(0, stage) and not own.is_known_in(stage, plant.dates.size))
+
+  prove every child in organ + 1..plant.organs.size {
+    if plant.endings[child].stage > stage {
+      plant.organs[child].timeline.is_known_in(stage, plant.dates.size)
+    }
+  } by {
+    plain_lists_decide_alone(plant, child, stage)
   }
 }
 
