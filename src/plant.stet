@@ -342,7 +342,6 @@ pub fn Plant.tally(self, stage: Size) -> List<Size> {
   highest = @orders.max() else panic("a plant has a main stem")
   var counts = List<Size>.filled(highest + 1, 0)
   for at in 0..@organs.size {
-    invariant counts.size == highest + 1
     invariant every order, count in counts { count == @stems_among(at, order, stage) }
 
     if @is_standing_stem(at, stage) { counts[@orders[at]] += 1 }

@@ -16,6 +16,7 @@ proof fn figure_is_attached(
 
   claim is_attached(figure, figures, plant)
 
+  // Its stem stands for as long as it does, and is a stem by then.
   nothing_floats(plant, figure.organ, stage)
   organs_grow_from_stems(plant, figure.organ, stage)
 }
