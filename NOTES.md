@@ -24,11 +24,8 @@
 - Unobserved branches count in the tally. Shed and cut ones don't.
 - A plain date with nothing under it means that the plant is gone.
 - A new name at the joint of a missing organ isn't queried, so `l1` for `L1` on a plain date is one organ shed and another new.
-- On a short date, what stood on the plant's date before still stands, with its kind, unless a loss line takes it. If it isn't listed, it's unobserved, except under `changes`, where it's seen if it was listed on the last plain date or since.
-- What a loss line names stands until that date, and so do its stems. A stem takes all that still stood on it, shed or cut as it was, unless a nearer loss line says otherwise.
 - Of two loss lines that clash, the later by the calendar is refused, or on one date the one that's read later.
-- A lost organ's name can't be used again, even for regrowth at its joint.
-- The table has a row for each organ on each date that it stands, and on the date that it's lost. Names are written as they are, even if a spreadsheet would take one for a formula.
+- The table has names as they're written, even if a spreadsheet would take one for a formula.
 - Two lists for the same plant and date are joined, and an organ that's in both is refused.
 - Only a bud changes its kind, and never into a leaf. A flower that drops is shed.
 - A stem that's first known from what grows on it is both new and unobserved then, and isn't new again when it's listed.
