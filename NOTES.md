@@ -1,25 +1,30 @@
 # Notes
 
 ## Open questions
-- Should the order of writing decide sides? Organs that first appear at one joint on one date are seated in the order that they're written, as old notes have to keep their places. So a full list and a `changes` list only give the same picture if they name those in the same order.
-- Should a stem's loss line reach back to an organ that an earlier plain date left off for good? It doesn't: that organ no longer stood, so it was shed on the plain date, even if its stem is cut later.
+None.
 
 ## Rules that must always hold
 1. An organ is drawn in the same place on every date, and a branch keeps its angle and its bends.
 2. Organs are drawn along each stem in the order of their recorded joints.
-3. An organ that's seen later is never marked shed or cut, and nothing that's still there hangs from a lost stem.
+3. An organ that's seen later is never marked shed or cut, even if that's after `--until`, and nothing that's still there hangs from a lost stem.
 4. A side branch's order is exactly one more than its parent's, and the tally counts each standing branch once.
 5. Shoots never cross, no organ covers one at another joint, and none hides one at its own.
 6. Notes that contradict each other are refused with the line at fault. No organ is dropped or moved to make them fit.
 7. On a short date, an organ is lost only if a loss line takes it, and what a loss line takes never stands again.
-8. A plant with nothing overlooked gives the same picture and table, whether its later dates are listed in full or as `changes` with `shed` lines.
+8. A plant with nothing overlooked gives the same picture and table, whether its later dates are listed in full or as `changes` with `shed` lines, so long as both name a joint's new organs in the same order.
 9. The table and the picture agree on every organ and tally.
+10. Every date in the range of `--from` and `--until` is shown once, in order, and no other is.
+11. Without those options, every picture and table is byte for byte as it was before they were added.
 
 ## Other rules
 - Places are the same across the dates of one picture. Adding a later list may move things in the next picture.
+- `--from` only takes panels away from a plant's row. Its places, its height and its tally's lines are still those that its earlier dates need.
+- Panels' width and the bars' scale go by the plants that are shown, on their dates up to `--until`.
+- With a range, notes that have no plants at all are refused as having no date in the range.
 - Each plant has its own dates.
 - Nothing is marked new on a plant's first date.
 - An organ that a plain date leaves off is shed then, unless a later list or loss line shows that it still stood. A gap of any length counts as unobserved.
+- An organ that a plain date left off for good stays shed there, even if its stem is cut later.
 - A stem that's left off a plain date that has organs on it is unobserved, even if it's never listed again.
 - Unobserved branches count in the tally. Shed and cut ones don't.
 - A plain date with nothing under it means that the plant is gone.
