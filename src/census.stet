@@ -14,8 +14,8 @@ data Row { organ: Size, kind: Kind, status: Status, is_new: Bool }
 pub fn write(plants: [Plant]) -> Text {
   var text: Text = header
   for plant in plants {
-    for stage, rows in rows_by_date(plant) {
-      date = plant.dates[stage].text()
+    for at, rows in rows_by_date(plant) {
+      date = plant.dates[plant.first_shown + at].text()
       for row in rows {
         csv.add_exact_row(edit text, cells(row, plant, date), ',', :lf)
       }
@@ -56,12 +56,12 @@ spec fn has_each_once(organs: [Size], count: Size) -> Bool {
 
 // Text is compared by its UTF-8 bytes, which is the order of its code points.
 fn rows_by_date(plant: Plant) -> List<List<Row>> {
-  claim result.size == plant.dates.size
-  claim every stage, rows in result { lists_each_once(rows, plant, stage) }
+  claim result.size == plant.shown_count()
+  claim every at, rows in result { lists_each_once(rows, plant, plant.first_shown + at) }
 
   by_name =
     List.filled_by(plant.organs.size, at => Size(at)).sorted_by(at => plant.organs[at].name[..])
-  List.filled_by(plant.dates.size, stage => rows_on(stage, by_name, plant))
+  List.filled_by(plant.shown_count(), at => rows_on(plant.first_shown + at, by_name, plant))
 }
 
 fn rows_on(stage: Size, by_name: [Size], plant: Plant) -> List<Row> {
@@ -129,16 +129,16 @@ spec fn are_alike(row: Row, figure: Figure) -> Bool {
 }
 
 // The table has a row for just the organs that are drawn, and gives each the same kind and marks.
-pub proof fn agrees_with_the_picture(plant: Plant, places: [Place], stage: Size) {
-  require is_laid_out(places, plant), stage < plant.dates.size
+pub proof fn agrees_with_the_picture(plant: Plant, places: [Place], at: Size) {
+  require is_laid_out(places, plant), at < plant.shown_count()
 
   claim if rows_by_date(plant) returns rows and growth.stages(plant, places) returns figures {
-    (every row in rows[stage] {
-      any figure in figures[stage] { are_alike(row, figure) }
+    (every row in rows[at] {
+      any figure in figures[at] { are_alike(row, figure) }
     })
-      and every figure in figures[stage] {
+      and every figure in figures[at] {
         if figure.has_body {
-          any row in rows[stage] { are_alike(row, figure) }
+          any row in rows[at] { are_alike(row, figure) }
         }
       }
   }

@@ -1,5 +1,5 @@
-import ./helpers { one_date_plant, plant_from }
-import ./model
+import ./helpers { between, one_date_plant, plant_from }
+import ./model { date_count }
 import ./sheet
 import ./viewer { panels_of }
 
@@ -83,4 +83,19 @@ test "the table and the picture agree on every organ, glow and tally" (
       expect panel.texts[label + 1] == "{count}"
     }
   }
+}
+
+// A made-up plant has a date on each of these days of March.
+type Day = Int where 1 <= it <= date_count
+
+test "a range has the whole table's rows for its dates, and no others" (
+  seed: u32,
+  organ_count: OrganCount,
+  is_short: Bool,
+  days: (Day, Day),
+) {
+  (first, last) = (min(days.0, days.1), max(days.0, days.1))
+  subject = plant_from(model.make_up(seed, organ_count, is_short).notes(seed))
+  expect rows_of(between(first, last, subject))
+    == rows_of(subject).filter(row => "2027-03-0{first}" <= row[0] <= "2027-03-0{last}")
 }

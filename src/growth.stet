@@ -44,24 +44,26 @@ spec fn is_no_longer_than_known(stem: Figure, plant: Plant, stage: Int) -> Bool 
   }
 }
 
-// Returns the figures for each date, from the tips down.
+// Returns the figures for each date that's shown, from the tips down.
 pub fn stages(plant: Plant, places: [Place]) -> List<List<Figure>> {
   from places
 
   proved require is_laid_out(places, plant)
 
-  claim result.size == plant.dates.size
-  claim every stage, figures in result {
-    every figure in figures { is_figure(figure, plant, places, stage) }
+  claim result.size == plant.shown_count()
+  claim every at, figures in result {
+    every figure in figures { is_figure(figure, plant, places, plant.first_shown + at) }
   }
 
-  claim every stage, figures in result { shows_each_once(figures, plant, stage, 0) }
+  claim every at, figures in result { shows_each_once(figures, plant, plant.first_shown + at, 0) }
   claim every figures in result {
     every figure in figures { is_attached(figure, figures, plant) }
   }
 
-  claim every stage, figures in result {
-    every figure in figures { is_no_longer_than_known(figure, plant, stage) }
+  claim every at, figures in result {
+    every figure in figures {
+      is_no_longer_than_known(figure, plant, plant.first_shown + at)
+    }
   }
 
   claim every later in 0..result.size {
@@ -74,7 +76,7 @@ pub fn stages(plant: Plant, places: [Place]) -> List<List<Figure>> {
     }
   }
 
-  List.filled_by(plant.dates.size, stage => figures_on(stage, plant, places))
+  List.filled_by(plant.shown_count(), at => figures_on(plant.first_shown + at, plant, places))
 }
 
 spec fn has_borne(knot: Knot, plant: Plant, stage: Int) -> Bool {

@@ -2,6 +2,7 @@
 import time { Date }
 import ./history
 import ./notes { Notes }
+import ./period { Period }
 import ./plant { Plant }
 import ./timeline { Evidence, Timeline }
 
@@ -30,4 +31,9 @@ pub fn plant_from(text: Str) -> Plant {
 
 pub fn one_date_plant(leaves: Str, lists: Str) -> Plant {
   plant_from("plant A\nleaves {leaves}\ndate 2027-03-01\nsoil: stem main\n{lists}")
+}
+
+// Returns the plant with just these days of March to show.
+pub fn between(first: Int, last: Int, take subject: Plant) -> Plant {
+  subject.during(Period { from: march(first), until: march(last) }) else panic("it has a date then")
 }

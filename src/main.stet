@@ -5,6 +5,7 @@ import ./census
 import ./history
 import ./lines
 import ./notes { Mistake, Notes }
+import ./period { Period }
 import ./plant { Plant }
 import ./sheet
 
@@ -13,10 +14,16 @@ data Options {
   files: List<cli.File>,  // the notes, which are read from standard input if there's no file
   out: cli.File?,         // save the picture or the table in this file, and print nothing
   as_table: Bool,         // write each organ on each date as CSV, in place of the picture
+  from: Text?,            // show no date before this one, which is written as 2027-03-01
+  until: Text?,           // show no date after this one
 }
 
 Options is cli.Cli {
-  files as "FILE", out as "-o --out OUT", as_table as "--table"
+  files as "FILE",
+  out as "-o --out OUT",
+  as_table as "--table",
+  from as "--from DATE",
+  until as "--until DATE"
 }
 
 // Saving the picture would destroy some of the notes.
@@ -60,7 +67,8 @@ fn report(exit_code: u8, message: Str) -> u8 {
 
 fn main() -> u8 {
   options = cli.read<Options>("schematics") catch e { return cli.report(e) }
-  plants = read_plants(options) catch e {
+  range = period.parse(options.from, options.until) catch e { return report(2, e.message) }
+  all = read_plants(options) catch e {
     return match e {
       Mistake(mistake) => report(1, "{mistake.source}: {mistake.message}")
       OutIsNotes(_) => report(2, "--out names one of the notes' files")
@@ -68,7 +76,14 @@ fn main() -> u8 {
     }
   }
 
-  if plants.is_empty() { return report(1, "the notes have no plants") }
+  if all.is_empty() and range == Period {} { return report(1, "the notes have no plants") }
+
+  var plants = List<Plant>()
+  for each in take all {
+    if each.during(range) is some(shown) { plants.push(shown) }
+  }
+
+  if plants.is_empty() { return report(1, "no plant has a date in the range") }
   (noun, output) = if options.as_table {
     ("table", census.write(plants))
   } else {

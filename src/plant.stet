@@ -2,6 +2,7 @@
 import time { Date }
 import ./endings { Ending, fit_the_lists, have_causes, none_linger }
 import ./notes { Arrangement, Joint, Kind, Loss, Visit }
+import ./period { Period }
 import ./timeline { Status, Timeline }
 
 // The joint that an organ grows from. `stem` is a position among the plant's organs.
@@ -23,7 +24,12 @@ pub type Plant {
   // What the notes say of each organ's loss if they name it, and how each is lost in any case.
   pub readonly loss_lines: List<Ending?>,
   pub readonly endings: List<Ending>,
+
+  // The stages to show. The others still have their say in how each organ is marked.
+  pub readonly first_shown: Size,
+  pub readonly last_shown: Size,
 }
+  claim @first_shown <= @last_shown < @dates.size
   claim is_tree(@organs, @dates.size) and @visits.size == @dates.size
   claim has_orders(@organs, @orders)
   claim stems_are_known_from(@organs, @dates.size, 0)
@@ -122,12 +128,54 @@ pub fn Plant.new(
       and result.loss_lines == old loss_lines
   }
 
+  claim if succeeds {
+    result.first_shown == 0 and result.last_shown == result.dates.size - 1
+  }
+
   imply_stems(edit organs, dates.size)
   ends = endings.decide(organs, visits, loss_lines)
   check_bearers(organs, dates)
   orders = branch_orders(organs, dates.size)
-  Plant { name, arrangement, dates, visits, organs, orders, loss_lines, endings: ends }
+  Plant {
+    name,
+    arrangement,
+    dates,
+    visits,
+    organs,
+    orders,
+    loss_lines,
+    endings: ends,
+    first_shown: 0,
+    last_shown: dates.size - 1,
+  }
 }
+
+// Returns the plant with just this period's dates to show, or none if it has no date then.
+pub fn Plant.during(take self, period: Period) -> Plant? {
+  require @dates.is_sorted()
+
+  claim (result is none) == not (old @dates).any(date => period.has(date))
+  claim if result is some(shown) {
+    every stage, date in shown.dates {
+      (shown.first_shown <= stage <= shown.last_shown) == period.has(date)
+    }
+  }
+
+  // No history is cut off, or an organ that's only seen again after the period would seem shed.
+  claim if result is some(shown) {
+    identical(shown, Plant {
+      ..old self,
+      first_shown: shown.first_shown,
+      last_shown: shown.last_shown,
+    })
+  }
+
+  first_shown = try @dates.find_where(date => period.has(date))
+  last_shown = try @dates.find_last_where(date => period.has(date))
+  Plant { ..self, first_shown, last_shown }
+}
+
+pub fn Plant.shown_count(self) -> Size { @last_shown - @first_shown + 1 }
 
 // Marks each stem as implied on the dates when it's missing but something on it isn't. Going from
 // the tips down carries that through any number of missing stems.

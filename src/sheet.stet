@@ -1,4 +1,4 @@
-// Puts the whole picture together: a row for each plant, with a panel for each of its dates.
+// Puts the whole picture together: a row for each plant, with a panel for each date shown.
 import markup
 import unicode
 import ./drawing { organ_reach }
@@ -86,7 +86,7 @@ fn draw_plant(
   proved require is_laid_out(places, plant)
 
   // Each date is drawn in turn, and all from the one call whose claims keep the organs still.
-  claim growth.stages.calls.size == 1 and drawing.draw_stage.calls.size == plant.dates.size
+  claim growth.stages.calls.size == 1 and drawing.draw_stage.calls.size == plant.shown_count()
   claim before drawing.draw_stage(_, figures) {
     any growth.stages(_, _) returned stages {
       drawing.draw_stage.calls.size < stages.size
@@ -100,7 +100,8 @@ fn draw_plant(
   center = panel_width / 2 - foot
   stages = growth.stages(plant, places)
   var panels = List<Html>()
-  for stage, date in plant.dates {
+  for at, figures in stages {
+    stage = plant.first_shown + at
     note: Html = if plant.visits[stage] is :partial {
       " <tspan class=\"faint\">partial</tspan>"
     } else {
@@ -108,16 +109,16 @@ fn draw_plant(
     }
 
     panels.push("""
-      <g class="stage" transform="translate({joint_numbers_width + stage * panel_width + foot} {soil})">
+      <g class="stage" transform="translate({joint_numbers_width + at * panel_width + foot} {soil})">
       <path d="M{margin / 2 - foot} 0h{panel_width - margin}" stroke="#b9a88c" stroke-width="2"/>
-      <text class="date" x="{center}" y="24">{date.text()}{note}</text>
+      <text class="date" x="{center}" y="24">{plant.dates[stage].text()}{note}</text>
       {tallies.draw(stage, scale.full_bar, center, date_height)}
-      {drawing.draw_stage(plant, stages[stage])}</g>
+      {drawing.draw_stage(plant, figures)}</g>
 
       """)
   }
 
-  width = joint_numbers_width + plant.dates.size * panel_width
+  width = joint_numbers_width + stages.size * panel_width
   Band {
     picture: """
       <text class="name" y="22">{plant.name} <tspan class="faint">{plant.arrangement.name} leaves</tspan></text>

@@ -1,5 +1,5 @@
 import vectors { vec2 }
-import ./helpers { one_date_plant, plant_from }
+import ./helpers { between, one_date_plant, plant_from }
 import ./model { date_count }
 import ./viewer { Panel, panels_of }
 
@@ -366,4 +366,60 @@ test "a tall tally has room above the next plant, and above the picture's edge" 
   last = svg.lines().first_where(line => line.contains(">order 4:<")) else panic("it's tallied")
   baseline = viewer.numbers_in(last.cut_text(" y=").1 else "")[0]
   expect panels_of(svg)[0].foot.y + baseline + F64(margin) <= height
+}
+
+test "a short date that's shown first has all that stood, and the marks of earlier losses" {
+  lists = """
+    main 1: leaf K, leaf L, stem S
+    main 2: bud F
+    date 2027-03-04 changes
+    cut: S
+    date 2027-03-08 partial
+    main 2: flower F
+    shed: L
+    """
+
+  [panel] =
+    panels_of(draw([between(5, 31, one_date_plant("paired", lists))])) else panic("just one")
+  expect panel.texts == ["2027-03-08 ", "partial", "order 1:", "0"]
+  expect marks(panel) == [
+    "F: flower new: flower",
+    "K: leaf unobserved: leaf",
+    "L: leaf shed: leaf scar",
+    "S: stem cut: stump",
+    "main: stem unobserved: joint joint",
+  ]
+}
+
+test "an organ that's only seen again after the range is unobserved, and not shed" {
+  panels = panels_of(draw([between(1, 8, plant_from(four_weeks))]))
+  expect panels.map(panel => panel.organ("L")?.class) == ["leaf seen", "leaf unobserved"]
+}
+
+fn size_of(svg: Str) -> (F64, F64) {
+  [width, height, ..] = viewer.numbers_in(svg.cut_text("width=").1 else "") else panic("no size")
+  (width, height)
+}
+
+// A made-up plant has a date on each of these days of March.
+type Day = Int where 1 <= it <= date_count
+
+test "starting later only takes panels away, and closes up the row" (
+  seed: u32,
+  organ_count: OrganCount,
+  is_short: Bool,
+  first: Day,
+) {
+  subject = plant_from(model.make_up(seed, organ_count, is_short).notes(seed))
+  whole = draw([subject])
+  later = draw([between(first, 31, subject)])
+  all = panels_of(whole)
+  expect panels_of(later) == List.filled_by(date_count - first + 1, at => Panel {
+    ..all[first - 1 + at],
+    foot: all[at].foot,
+  })
+
+  (width, height) = size_of(whole)
+  closed_up = width - (all[first - 1].foot.x - all[0].foot.x)
+  expect size_of(later) == (max(closed_up, F64(legend.width + 2 * margin)), height)
 }
