@@ -153,7 +153,7 @@ spec fn is_attached(figure: Figure, figures: [Figure], plant: Plant) -> Bool {
 fn figures_on(stage: Size, plant: Plant, places: [Place]) -> List<Figure> {
   from places
 
-  require stage < plant.dates.size
+  require stage <= plant.last_shown
   proved require is_laid_out(places, plant)
 
   claim shows_each_once(result, plant, stage, 0)

@@ -26,7 +26,7 @@ pub data Pose { point: Point, angle: F64 }
 
 pub data Place {
   pose: Pose,         // where the organ leaves its stem, and which way it points
-  knots: List<Knot>,  // empty unless the organ is ever a stem
+  knots: List<Knot>,  // empty unless the organ is a stem by the last date shown
   bends: List<Pose>,  // where each knot is, and which way the stem is heading there
 }
 
@@ -49,8 +49,7 @@ pub spec fn is_laid_out(places: [Place], plant: Plant) -> Bool {
   places.size == plant.organs.size
     and (every at, place in places {
       place.bends.size == place.knots.size
-        and place.knots.is_empty()
-          == (plant.organs[at].timeline.kind(plant.dates.size - 1) != :stem)
+        and place.knots.is_empty() == (plant.organs[at].timeline.kind(plant.last_shown) != :stem)
         and seating.is_rising(place.knots)
         and seating.starts_at_first_joint(place.knots)
         and seating.seats_are_own(place.knots, at, plant)
@@ -60,13 +59,13 @@ pub spec fn is_laid_out(places: [Place], plant: Plant) -> Bool {
         }
     })
     and every at, organ in plant.organs {
-      if organ.base is some(base) {
+      if organ.base is some(base) and plant.needs_room(at) {
         any step in 0..places[base.stem].knots.size { sits_at(at, step, places, plant) }
       }
     }
 }
 
-// Returns a place for each of the plant's organs.
+// Returns a place for each of the plant's organs. That of one which needs no room is never drawn.
 pub fn place_organs(plant: Plant) -> List<Place> {
   claim is_laid_out(result, plant)
   claim every second in 0..result.size {
@@ -199,7 +198,7 @@ fn angle_of(seat: Seat, knot: Knot, heading: F64, paths: [List<Point>]) -> F64 {
 
 // Of two organs on one stem, the one that was recorded at the higher joint is higher.
 pub proof fn joints_keep_their_order(plant: Plant, lower: Size, upper: Size) {
-  require lower < plant.organs.size, upper < plant.organs.size
+  require plant.needs_room(lower), plant.needs_room(upper)
 
   claim if place_organs(plant) returns places {
     if plant.organs[lower].base is some(low)
@@ -213,7 +212,7 @@ pub proof fn joints_keep_their_order(plant: Plant, lower: Size, upper: Size) {
 
 // Two organs that weren't recorded at the same joint have room between them.
 pub proof fn joints_keep_apart(plant: Plant, first: Size, second: Size) {
-  require 0 < first < plant.organs.size, 0 < second < plant.organs.size
+  require first > 0, second > 0, plant.needs_room(first), plant.needs_room(second)
 
   claim if place_organs(plant) returns places {
     plant.organs[first].base == plant.organs[second].base

@@ -1,6 +1,7 @@
 // These tests run the real main on a simulated machine.
 import server/scenarios { CommandResult, check_all_or_nothing, read_file, run_command, write_file }
 import ./model
+import ./viewer
 
 const week_1 = "plant A\nleaves alternate\ndate 2027-03-01\nsoil: stem main\nmain 1: bud B1\n"
 const week_2 = "plant A\ndate 2027-03-08\nsoil: stem main\nmain 1: stem B1\nB1 1: leaf L1\n"
@@ -560,5 +561,15 @@ test "a plant with no date in the range leaves no trace in the picture" with sce
     shoots = List.filled_by(20, at => "main 1: stem S{at}\n").join("")
     bushy = "plant Z\nleaves paired\ndate 2027-02-01\nsoil: stem main\n{shoots}"
     expect run_command("--from 2027-03-01", input: "{bushy}{pea}") == run_command("", input: pea)
+  })
+}
+
+test "--until saves just the panels and the numbered lines up to then" with scenarios {
+  with_tool(() => {
+    write_file("pea.txt", pea)
+    expect run_command("pea.txt --until 2027-03-08 -o early.svg") == CommandResult {}
+    svg = read_file("early.svg") else panic("it's saved")
+    expect viewer.panels_of(svg).map(panel => panel.texts[0]) == ["2027-03-01", "2027-03-08"]
+    expect viewer.joint_numbers(svg) == [1.0, 2.0]
   })
 }

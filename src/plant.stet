@@ -177,6 +177,11 @@ pub fn Plant.during(take self, period: Period) -> Plant? {
 
 pub fn Plant.shown_count(self) -> Size { @last_shown - @first_shown + 1 }
 
+// The picture keeps no room for an organ that's only known after the last date shown.
+pub spec fn Plant.needs_room(self, organ: Int) -> Bool {
+  0 <= organ < @organs.size and @organs[organ].timeline.is_known_in(0, @last_shown + 1)
+}
+
 // Marks each stem as implied on the dates when it's missing but something on it isn't. Going from
 // the tips down carries that through any number of missing stems.
 fn imply_stems(edit organs: List<Organ>, stage_count: Size) {

@@ -73,7 +73,9 @@ pub spec fn is_joined(nodes: [Node], lower: [Node], plant: Plant) -> Bool {
 pub spec fn holds_every_knot(rows: [Row], knots: [List<Knot>], plant: Plant) -> Bool {
   (every at, row in rows { is_row(row.nodes, at, knots, plant) })
     and (every at in 1..rows.size { is_joined(rows[at].nodes, rows[at - 1].nodes, plant) })
-    and every stem, own in knots { foot_row(stem, knots, plant) + own.size < rows.size }
+    and every stem, own in knots {
+      own.is_empty() or foot_row(stem, knots, plant) + own.size < rows.size
+    }
 }
 
 // The first row is the soil. The main stem has a node in every row, even above its tip, so that
@@ -93,7 +95,9 @@ pub fn stack(knots: [List<Knot>], plant: ProofOnly<Plant>) -> List<Row> {
     proof next_row_is_right(rows[rows.size - 1].nodes, nodes, rows.size - 1, knots, plant)
     middle = nodes.find_where(node => node.stem == 0) else panic("the main stem always goes on")
     if nodes.size == 1 and nodes[0].step > knots[0].size {
-      prove every stem, own in knots { foot_row(stem, knots, plant) + own.size < rows.size } by {
+      prove every stem, own in knots {
+        own.is_empty() or foot_row(stem, knots, plant) + own.size < rows.size
+      } by {
         ends_below(stem, nodes, rows.size, knots, plant)
       }
 

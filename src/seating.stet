@@ -1,5 +1,6 @@
 // Decides where along its stem, and on which side, each organ sits. It looks at all the organs that
-// a plant ever had, so a seat is kept for one that's still to come, and after one is shed.
+// a plant has had by the last date shown, so a seat is kept for one that's still to come, and after
+// one is shed.
 import ./notes { Arrangement, Joint }
 import ./plant { Plant, organs_grow_from_stems }
 
@@ -27,29 +28,30 @@ data Child { organ: Size, joint: Joint, is_leaf: Bool }
 pub spec fn seats_are_own(knots: [Knot], stem: Int, plant: Plant) -> Bool {
   every knot in knots {
     every seat in knot.seats {
-      seat.organ < plant.organs.size
+      plant.needs_room(seat.organ)
         and plant.organs[seat.organ].base is some(base)
         and base.stem == stem
         and base.joint == knot.joint
-        and seat.is_leaf == (plant.organs[seat.organ].timeline.kind(plant.dates.size - 1) == :leaf)
+        and seat.is_leaf == (plant.organs[seat.organ].timeline.kind(plant.last_shown) == :leaf)
     }
   }
 }
 
 pub spec fn is_seated(knots: [List<Knot>], plant: Plant) -> Bool {
   knots.size == plant.organs.size and every at, organ in plant.organs {
-    knots[at].is_empty() == (organ.timeline.kind(plant.dates.size - 1) != :stem)
+    knots[at].is_empty() == (organ.timeline.kind(plant.last_shown) != :stem)
       and is_rising(knots[at])
       and starts_at_first_joint(knots[at])
       and has_no_doubles(knots[at])
       and seats_are_own(knots[at], at, plant)
-      and if organ.base is some(base) {
+      and if organ.base is some(base) and plant.needs_room(at) {
         any knot in knots[base.stem] { knot.holds(at) }
       }
   }
 }
 
-// Returns each organ's knots, from its base up. An organ that's never a stem has none.
+// Returns each organ's knots, from its base up. An organ has none unless it's a stem by the last
+// date shown.
 pub fn seat_organs(plant: Plant) -> List<List<Knot>> {
   claim is_seated(result, plant)
 
@@ -60,7 +62,7 @@ pub fn seat_organs(plant: Plant) -> List<List<Knot>> {
     invariant knots.size == plant.organs.size
     invariant every later in at..knots.size { knots[later].is_empty() }
     invariant every done in 0..at {
-      if plant.organs[done].timeline.kind(plant.dates.size - 1) == :stem {
+      if plant.organs[done].timeline.kind(plant.last_shown) == :stem {
         not knots[done].is_empty()
           and is_rising(knots[done])
           and starts_at_first_joint(knots[done])
@@ -72,7 +74,7 @@ pub fn seat_organs(plant: Plant) -> List<List<Knot>> {
       }
     }
 
-    if organ.timeline.kind(plant.dates.size - 1) != :stem { continue }
+    if organ.timeline.kind(plant.last_shown) != :stem { continue }
     knots[at] = seat_stem(children[at], plant.arrangement, sides[at])
     for knot in knots[at] {
       for seat in knot.seats { sides[seat.organ] = seat.side }
@@ -80,11 +82,11 @@ pub fn seat_organs(plant: Plant) -> List<List<Knot>> {
   }
 
   prove every at, organ in plant.organs {
-    if organ.base is some(base) {
-      plant.organs[base.stem].timeline.kind(plant.dates.size - 1) == :stem
+    if organ.base is some(base) and plant.needs_room(at) {
+      plant.organs[base.stem].timeline.kind(plant.last_shown) == :stem
     }
   } by {
-    organs_grow_from_stems(plant, at, plant.dates.size - 1)
+    organs_grow_from_stems(plant, at, plant.last_shown)
   }
 
   knots
@@ -96,16 +98,15 @@ spec fn are_children(children: [List<Child>], plant: Plant, few: Int) -> Bool {
     and (every stem, own in children {
       are_distinct(own) and every child in own {
         child.organ < few
-          and child.organ < plant.organs.size
+          and plant.needs_room(child.organ)
           and plant.organs[child.organ].base is some(base)
           and base.stem == stem
           and base.joint == child.joint
-          and child.is_leaf
-            == (plant.organs[child.organ].timeline.kind(plant.dates.size - 1) == :leaf)
+          and child.is_leaf == (plant.organs[child.organ].timeline.kind(plant.last_shown) == :leaf)
       }
     })
     and every at, organ in plant.organs {
-      if at < few and organ.base is some(base) {
+      if at < few and organ.base is some(base) and plant.needs_room(at) {
         any child in children[base.stem] { child.organ == at }
       }
     }
@@ -119,8 +120,8 @@ fn children_by_stem(plant: Plant) -> List<List<Child>> {
     invariant are_children(children, plant, at)
 
     base = organ.base else continue
-    is_leaf = organ.timeline.kind(plant.dates.size - 1) == :leaf
-    children[base.stem].push(Child { organ: at, joint: base.joint, is_leaf })
+    kind = organ.timeline.kind(plant.last_shown) else continue
+    children[base.stem].push(Child { organ: at, joint: base.joint, is_leaf: kind is :leaf })
   }
 
   children

@@ -423,3 +423,18 @@ test "starting later only takes panels away, and closes up the row" (
   closed_up = width - (all[first - 1].foot.x - all[0].foot.x)
   expect size_of(later) == (max(closed_up, F64(legend.width + 2 * margin)), height)
 }
+
+test "no room is kept for a later joint, a bud's later shoot or a later order" {
+  early = "main 1: leaf L, bud B"
+  later = each("main 9: leaf M", "main 1: bud C", "main 1: stem B", "B 4: stem C\nC 4: stem D")
+  subject = one_date_plant("alternate", "{early}\ndate 2027-03-08 changes\n{later}")
+  expect draw([between(1, 7, subject)]) == draw([one_date_plant("alternate", early)])
+}
+
+test "a plant that only comes up after the range has bare soil, and no numbered line" {
+  notes =
+    "plant A\nleaves paired\ndate 2027-03-01\ndate 2027-03-08\nsoil: stem main\nmain 2: leaf L"
+  svg = draw([between(1, 1, plant_from(notes))])
+  expect panels_of(svg).map(panel => panel.organs.size) == [0]
+  expect viewer.joint_numbers(svg).is_empty()
+}

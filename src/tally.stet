@@ -9,12 +9,13 @@ const longest_bar = 80
 // Small counts share one scale, where a branch is a tenth of the longest bar.
 const least_full_bar = 10
 
-// For each date, how many branches of order 1, 2 and so on are standing. All dates go up to the
-// same order, which is the highest that the plant ever has, so that their lines can be read across.
+// For each date up to the last that's shown, how many branches of order 1, 2 and so on are
+// standing. All go up to the same order, which is the highest on any of them, so that their lines
+// can be read across.
 pub data Tallies { stages: List<List<Size>>, order_count: Size }
 
 pub fn of(plant: Plant) -> Tallies {
-  claim result.stages.size == plant.dates.size
+  claim result.stages.size == plant.last_shown + 1
   claim every stage, counts in result.stages {
     counts.size == result.order_count and every index, count in counts {
       count == plant.stems_among(plant.organs.size, index + 1, stage)
@@ -22,7 +23,7 @@ pub fn of(plant: Plant) -> Tallies {
   }
 
   // No standing branch is cut off the chart, and its last line isn't always 0.
-  claim every stage in 0..plant.dates.size {
+  claim every stage in 0..plant.last_shown + 1 {
     every at, organ in plant.organs {
       if plant.status(at, stage) is :seen | :unobserved and organ.timeline.kind(stage) == :stem {
         plant.orders[at] <= result.order_count
@@ -33,7 +34,7 @@ pub fn of(plant: Plant) -> Tallies {
   claim result.order_count == 0
     or any counts in result.stages { counts[result.order_count - 1] > 0 }
 
-  all = List.filled_by(plant.dates.size, stage => plant.tally(stage))
+  all = List.filled_by(plant.last_shown + 1, stage => plant.tally(stage))
   var order_count: Size = 0
   for counts in all {
     invariant order_count == 0

@@ -159,3 +159,10 @@ pub fn style_width(is_chosen: fn(Str) -> Bool) -> F64 {
 
   widest
 }
+
+// Returns the number on each line that's ruled through a joint of a main stem.
+pub fn joint_numbers(svg: Str) -> List<F64> {
+  ruled =
+    svg.lines().filter(line => line.starts_with("<path d=\"M0 ") and line.ends_with("</text>"))
+  ruled.filter_map(line => numbers_in(line).last())
+}

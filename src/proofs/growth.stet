@@ -8,7 +8,7 @@ proof fn figure_is_attached(
   places: [Place],
   stage: Size,
 ) {
-  require stage < plant.dates.size,
+  require stage <= plant.last_shown,
     is_laid_out(places, plant),
     is_figure(figure, plant, places, stage)
   require shows_each_once(figures, plant, stage, 0),

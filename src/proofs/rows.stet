@@ -132,7 +132,7 @@ proof fn ends_below(stem: Int, nodes: [Node], at: Int, knots: [List<Knot>], plan
   require nodes.size == 1, nodes[0].step > knots[0].size
   decreases stem
 
-  claim foot_row(stem, knots, plant) + knots[stem].size < at
+  claim knots[stem].is_empty() or foot_row(stem, knots, plant) + knots[stem].size < at
 
   if plant.organs[stem].base is some(base) {
     ends_below(base.stem, nodes, at, knots, plant)
