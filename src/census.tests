@@ -1,5 +1,5 @@
 import ./helpers { between, one_date_plant, plant_from }
-import ./model { date_count }
+import ./model { Day }
 import ./sheet
 import ./viewer { panels_of }
 
@@ -84,9 +84,6 @@ test "the table and the picture agree on every organ, glow and tally" (
     }
   }
 }
-
-// A made-up plant has a date on each of these days of March.
-type Day = Int where 1 <= it <= date_count
 
 test "a range has the whole table's rows for its dates, and no others" (
   seed: u32,

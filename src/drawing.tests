@@ -1,8 +1,8 @@
 // These tests measure the curves that are drawn, and not the straight lines that the proofs cover.
 import vectors { vec2 }
 import ./canopy { least_rise, spacing }
-import ./helpers { one_date_plant, plant_from }
-import ./model
+import ./helpers { between, one_date_plant, plant_from }
+import ./model { Day }
 import ./sheet
 import ./viewer { Spot, panels_of }
 
@@ -54,6 +54,15 @@ type OrganCount = Int where 1 <= it <= 60
 test "no shoot crosses another or runs through its organs" (seed: u32, organ_count: OrganCount) {
   set_time_limit(120s)
   expect_clear(plant_from(model.make_up(seed, organ_count).notes(seed)))
+}
+
+test "a plant that's laid out for just its early dates stays clear" (
+  seed: u32,
+  organ_count: OrganCount,
+  last: Day,
+) {
+  set_time_limit(120s)
+  expect_clear(between(1, last, plant_from(model.make_up(seed, organ_count).notes(seed))))
 }
 
 test "a plant that forks both ways at every joint stays clear" {

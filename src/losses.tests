@@ -1,7 +1,7 @@
 import random
 import ./census
-import ./helpers { plant_from }
-import ./model { Model, date_count }
+import ./helpers { between, plant_from }
+import ./model { Day, Model, date_count }
 import ./sheet
 
 // What follows begins on line 8.
@@ -113,9 +113,9 @@ test "any one more loss line is accepted, or else named in the refusal" (
 
 // Returns notes that overlook nothing of this plant. With a seed, most later dates are written as
 // changes, and some of those also say what they needn't.
-fn complete_notes(made_up: Model, seed: u32?) -> Text {
+fn complete_notes(made_up: Model, seed: u32?, dates: Size = date_count) -> Text {
   var rng = random.new(seed else 0), notes = "plant A\nleaves {made_up.leaves}\n"
-  for date in 0..date_count {
+  for date in 0..dates {
     is_full = date == 0 or seed is none or rng.below(5) == 0
     notes.add("date 2027-03-0{date + 1}{if is_full { "" } else { " changes" }}\n")
     for at, organ in made_up.organs {
@@ -150,4 +150,20 @@ test "with nothing overlooked, lists of changes give the same picture and table 
   short = plant_from(complete_notes(made_up, seed))
   expect census.write([short]) == census.write([full])
   expect sheet.draw([short]) == sheet.draw([full])
+}
+
+test "with nothing overlooked, stopping at a date is like notes that end there" (
+  seed: u32,
+  organ_count: OrganCount,
+  last: Day,
+) {
+  made_up = model.make_up(seed, organ_count)
+  full = between(1, last, plant_from(complete_notes(made_up, none)))
+  short = between(1, last, plant_from(complete_notes(made_up, seed)))
+  expect sheet.draw([short]) == sheet.draw([full])
+
+  // Notes that end before the plant comes up have no main stem, and are refused.
+  if made_up.kind(0, last - 1) is not none {
+    expect sheet.draw([full]) == sheet.draw([plant_from(complete_notes(made_up, none, last))])
+  }
 }

@@ -3,6 +3,9 @@ import random
 
 pub const date_count = 5
 
+// A made-up plant has a date on each of these days of March.
+pub type Day = Int where 1 <= it <= date_count
+
 // The main stem is the first organ, and has no parent.
 pub data Organ {
   parent: Size?,
@@ -193,10 +196,11 @@ pub fn Model.has_scar(self, at: Size, date: Int) -> Bool {
   is_lost and if @organs[at].parent is some(parent) { @is_standing(parent, date) } else { true }
 }
 
-pub fn Model.tally(self, date: Int) -> List<Text> {
+// The chart has a line for each order that a stem has had by the `last` date.
+pub fn Model.tally(self, date: Int, last: Int = date_count - 1) -> List<Text> {
   var counts = List<Int>()
   for at in 1..@organs.size {
-    if @kind(at, date_count - 1) != "stem" { continue }
+    if @kind(at, last) != "stem" { continue }
     counts.grow_to(@order(at), 0)
     if @kind(at, date) == "stem" and @is_standing(at, date) { counts[@order(at) - 1] += 1 }
   }

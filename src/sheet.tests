@@ -1,6 +1,6 @@
 import vectors { vec2 }
 import ./helpers { between, one_date_plant, plant_from }
-import ./model { date_count }
+import ./model { Day, date_count }
 import ./viewer { Panel, panels_of }
 
 const four_weeks = """
@@ -401,9 +401,6 @@ fn size_of(svg: Str) -> (F64, F64) {
   (width, height)
 }
 
-// A made-up plant has a date on each of these days of March.
-type Day = Int where 1 <= it <= date_count
-
 test "starting later only takes panels away, and closes up the row" (
   seed: u32,
   organ_count: OrganCount,
@@ -437,4 +434,44 @@ test "a plant that only comes up after the range has bare soil, and no numbered 
   svg = draw([between(1, 1, plant_from(notes))])
   expect panels_of(svg).map(panel => panel.organs.size) == [0]
   expect viewer.joint_numbers(svg).is_empty()
+}
+
+test "a range has each of its dates once and in order, marked as in the whole season" (
+  seed: u32,
+  organ_count: OrganCount,
+  is_short: Bool,
+  days: (Day, Day),
+) {
+  (first, last) = (min(days.0, days.1), max(days.0, days.1))
+  made_up = model.make_up(seed, organ_count, is_short)
+  subject = plant_from(made_up.notes(seed))
+  whole = panels_of(draw([subject]))
+  panels = panels_of(draw([between(first, last, subject)]))
+  expect panels.size == last - first + 1
+  for at, panel in panels {
+    date = first - 1 + at
+    day = "2027-03-0{date + 1}"
+    label: List<Text> = if made_up.words[date] == "partial" { ["{day} ", "partial"] } else { [day] }
+    expect panel.texts == label + made_up.tally(date, last - 1)
+    expect panel.organs.map(organ => organ.title) == whole[date].organs.map(organ => organ.title)
+    expect panel.glows.size == whole[date].glows.size
+  }
+}
+
+test "the numbered lines stop at the highest joint that has borne anything by then" (
+  seed: u32,
+  organ_count: OrganCount,
+  is_short: Bool,
+  last: Day,
+) {
+  made_up = model.make_up(seed, organ_count, is_short)
+  var highest: Int? = if made_up.kind(0, last - 1) is none { none } else { 1 }
+  for at, organ in made_up.organs {
+    if organ.parent == 0 and made_up.kind(at, last - 1) is not none {
+      highest = max(highest else 1, organ.joint)
+    }
+  }
+
+  svg = draw([between(1, last, plant_from(made_up.notes(seed)))])
+  expect viewer.joint_numbers(svg).last() == highest.map(joint => F64(joint))
 }

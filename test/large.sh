@@ -40,6 +40,15 @@ awk 'BEGIN {
 "$PROGRAM" --table changes | cmp - season.csv
 expect_count season.csv ',1,seen,yes' 2300
 
+# One week of it, which begins on a short date.
+"$PROGRAM" changes --from 2027-03-08 --until 2027-03-14 -o week.svg
+expect_count week.svg 'class="stage"' 700
+expect_count week.svg 'stroke="#eee8d8"' 1400  # the numbered lines
+"$PROGRAM" season --from 2027-03-08 --until 2027-03-14 | cmp - week.svg
+"$PROGRAM" --table changes --from 2027-03-08 --until 2027-03-14 -o week.csv
+awk -F, 'NR == 1 || ($1 >= "2027-03-08" && $1 <= "2027-03-14")' season.csv | cmp - week.csv
+"$PROGRAM" season --from 2027-03-01 --until 2027-03-24 | cmp - season.svg
+
 # Each of 20,000 stems grows from the one before.
 awk 'BEGIN {
   print "plant Deep\nleaves alternate\ndate 2027-03-01\nsoil: stem S0"
