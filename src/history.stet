@@ -5,7 +5,7 @@ import time { Date }
 import ./endings { Clash }
 import ./losses { Losses }
 import ./notes { Joint, Kind, Mistake, Record, Sighting, Site, Visit }
-import ./plant { Base, NotAStem, Organ, Plant }
+import ./plant { Base, NotAStem, Organ, Plant, is_in_order }
 import ./timeline { Evidence, Timeline }
 
 // Each organ's sightings by its name, earliest first. The organs are in order of first sighting.
@@ -51,12 +51,6 @@ spec fn shows_only(plant: Plant, all: [Sighting]) -> Bool {
 spec fn has_distinct_names(organs: [Organ]) -> Bool {
   every later in 0..organs.size {
     every earlier in 0..later { organs[earlier].name != organs[later].name }
-  }
-}
-
-spec fn is_in_order(dates: [Date]) -> Bool {
-  every later in 0..dates.size {
-    every earlier in 0..later { dates[earlier] < dates[later] }
   }
 }
 

@@ -29,7 +29,7 @@ pub type Plant {
   pub readonly first_shown: Size,
   pub readonly last_shown: Size,
 }
-  claim @first_shown <= @last_shown < @dates.size
+  claim is_in_order(@dates) and @first_shown <= @last_shown < @dates.size
   claim is_tree(@organs, @dates.size) and @visits.size == @dates.size
   claim has_orders(@organs, @orders)
   claim stems_are_known_from(@organs, @dates.size, 0)
@@ -38,6 +38,12 @@ pub type Plant {
   claim fit_the_lists(@endings, @organs, @dates.size)
   claim have_causes(@endings, @organs, @visits, @loss_lines)
   claim none_linger(@endings, @organs, @visits, @loss_lines)
+
+pub spec fn is_in_order(dates: [Date]) -> Bool {
+  every later in 0..dates.size {
+    every earlier in 0..later { dates[earlier] < dates[later] }
+  }
+}
 
 // The main stem comes first, and every other organ comes after its stem.
 pub fn is_tree(organs: [Organ], stage_count: Size) -> Bool {
@@ -119,6 +125,7 @@ pub fn Plant.new(
   take loss_lines: List<Ending?>,
 ) -> Plant {
   require is_tree(organs, dates.size), visits.size == dates.size, loss_lines.size == organs.size
+  proved require is_in_order(dates)
   proved require every organ in organs { not organ.timeline.stages.has(:implied) }
 
   claim if succeeds { keeps_the_lists(old organs, result.organs) }
@@ -152,8 +159,6 @@ pub fn Plant.new(
 
 // Returns the plant with just this period's dates to show, or none if it has no date then.
 pub fn Plant.during(take self, period: Period) -> Plant? {
-  require @dates.is_sorted()
-
   claim (result is none) == not (old @dates).any(date => period.has(date))
   claim if result is some(shown) {
     every stage, date in shown.dates {
