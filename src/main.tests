@@ -1,4 +1,6 @@
 // These tests run the real main on a simulated machine.
+import codec
+import sha256
 import server/scenarios { CommandResult, check_all_or_nothing, read_file, run_command, write_file }
 import ./model
 import ./viewer
@@ -571,5 +573,19 @@ test "--until saves just the panels and the numbered lines up to then" with scen
     svg = read_file("early.svg") else panic("it's saved")
     expect viewer.panels_of(svg).map(panel => panel.texts[0]) == ["2027-03-01", "2027-03-08"]
     expect viewer.joint_numbers(svg) == [1.0, 2.0]
+  })
+}
+
+const greenhouse: [u8] = embed "../examples/greenhouse.txt"
+
+// The digests are of what the command wrote before it had --from and --until.
+test "with no range, or one that takes in every date, the output is as it was" with scenarios {
+  with_tool(() => {
+    range = each("", " --from 2027-03-01 --until 2027-03-22")
+    write_file("notes", greenhouse)
+    expect codec.hex(sha256.sha256(run_command("notes{range}").stdout))
+      == "af6d1c3a25d8d6675092772e278b0e9a5e0367bb0e5185ec56ad4b7953c13bde"
+    expect codec.hex(sha256.sha256(run_command("notes --table{range}").stdout))
+      == "9b8f3e799063dae8bf7182d59957e773d2ef52432fa31523ee92fc928842c376"
   })
 }
