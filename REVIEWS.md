@@ -47,3 +47,52 @@ Each of these is allowed by README.md or NOTES.md, but could hurt a user. All ex
 - The same file twice, a file cut short, the output piped back in, closed streams, and `--out` through
   links, to a folder, and with a refused range.
 - Pictures in a browser: the example, regrowth at a cut, a cut main stem and a plant that comes up late.
+
+## 2027-01-09, at eb78a6d
+A second review, of what the first left out. One more bug was found, again in a rare case. None was
+found in the drawn shoots, in sides and angles, or in failed writes. The `--out` bug above is still there.
+
+### Bug: a week that's added as UTF-16 has its names garbled, with no warning
+Windows PowerShell's `>>` adds text to a file this way, with no byte-order mark.
+
+    printf 'plant Pea\nleaves alternate\ndate 2027-03-01\nsoil: stem main\nmain 1: leaf Л1\n' > pea.txt
+    printf 'date 2027-03-08\r\nsoil: stem main\r\nmain 1: leaf Л1\r\n' | iconv -f UTF-8 -t UTF-16LE >> pea.txt
+    tmp/main --table pea.txt
+
+- **Right:** `Л1` is seen on both dates, or else the notes are refused with "this isn't UTF-8", as they
+  are if the leaf is called `é1`. The leaf is listed on both dates, so it can't have been shed.
+- **Seen:** it exits with 0 and says nothing. On 2027-03-08, `Л1` is shed, and a leaf called `1` is new.
+  The picture shows the same.
+- `Łodyga` becomes `Aodyga`. In a file that's all UTF-16 with no mark, `plant Горох` becomes `>@>E`.
+  An ASCII name such as `L1` comes out right, so the habit can seem to work.
+
+### For the owner to decide
+These go on from the list above. README.md and NOTES.md allow them, or don't say.
+
+8. **A stem can't be topped.** Pinch a basil above joint 2, and write `cut:` for all that was on joints
+   3 to 5. The main stem is still drawn up to joint 5, as seen, on every later date. A loss line can
+   only take the whole stem. Should there be a way to cut one above a joint?
+9. **A joint counts all that it ever bore, even what was never there together.** On an alternate plant,
+   a leaf that replaces a shed one at joint 3 goes on the other side, so joints 2, 3 and 4 all have
+   their leaves on one side. A joint with just a leaf and a shoot is drawn as "one crowded joint" if
+   it gains a bud on a later date, and the stem goes on above it.
+10. **One seed that never comes up stops the whole run.** A plant whose dates are all empty is refused
+    for having no main stem, so the other plants get no picture until it's taken out.
+11. **`cat` can give one plant's week to another.** If a file ends in a comment with no line break, the
+    next file's `plant` line joins that comment. Its lists then go to the plant before, with no warning
+    if they fit. Naming the files as arguments is safe.
+12. **`--out` replaces notes that are headed `Plant Pea`,** with a capital, as in item 6.
+
+### What was tried
+- 5,000 random plants of 10 to 300 organs, with the SVG read back by an XML parser and measured. No
+  curves crossed, came within an organ's reach of another joint, or leaned over 45 degrees. Nothing
+  moved between dates, and sides, axils and the 22 degrees were as NOTES.md says.
+- 60,000 short notes with contradictions, loops and clashing loss lines, a third of them with damaged
+  bytes. None panicked, every refusal gave a line and printed nothing else, and every picture was
+  well-formed XML. Refusals of undamaged notes named a line that has the organ at fault.
+- A full disk, a write that fails halfway, 16 runs saving to one file at once, named pipes, hard, dangling
+  and looping links, roundabout paths to the notes, odd file names, mistyped options and 3,000 files.
+- 200 shoots of 200 leaves (0.1 s), and four years of daily flowers that come and go (19 s and 4.2 GB,
+  as in item 7). Replacing a 412 MB picture with a small one took 1.6 s and 1.3 GB.
+- Pictures in a browser: a topped plant, a truss of flowers, a replaced leaf, a Hebrew name and a bush
+  with 260 branches.
