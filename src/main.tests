@@ -16,6 +16,15 @@ fn refusal(exit_code: u8, message: Str) -> CommandResult {
   CommandResult { exit_code, stderr: "schematics: {message}\n" }
 }
 
+const not_replaced = "--out names a file that isn't a picture or a table"
+
+// Returns the text as Windows writes it, with no byte-order mark.
+fn utf16(text: Str) -> List<u8> {
+  var bytes = List<u8>()
+  for letter in text.chars { bytes.put_le16(u16(Int(letter))) }
+  bytes
+}
+
 test "notes come from files or from standard input" with scenarios {
   with_tool(() => {
     from_files = run_command("week1 week2")
@@ -99,6 +108,22 @@ test "notes that only --out names aren't overwritten" with scenarios {
     result = run_command("-o week0 week1 week2")
     expect read_file("week0") == week_1
     expect result == refusal(2, "--out names one of the notes' files")
+  })
+}
+
+test "notes with no `plant` line that can be read aren't overwritten" with scenarios {
+  with_tool(() => {
+    kept = each(
+      concat([[0xff, 0xfe], utf16(week_1)]),
+      concat(["plant", [0xa0], "A\nleaves alternate\n"]),
+      concat(["Plant Pea\nleaves alternate\n"]),
+      concat(["date 2027-03-08 changes\nmain 3: leaf L3\n"]),
+    )
+
+    write_file("week0", kept)
+    result = run_command("-o week0 week1")
+    expect result == refusal(2, not_replaced)
+    expect scenarios.read_file_bytes("week0") == kept
   })
 }
 
