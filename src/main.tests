@@ -145,6 +145,62 @@ test "no notes are overwritten, whatever they're called, and even if they have m
   })
 }
 
+const header_line = "date,plant,organ,kind,stem,joint,order,state,new\n"
+
+// Tries to save a picture or a table over a file that holds these bytes.
+fn expect_replaced_only_if_output(earlier: [u8], as_table: Bool) {
+  command = if as_table { "--table week1" } else { "week1" }
+  write_file("a.svg", earlier)
+  result = run_command("{command} -o a.svg")
+  if earlier.is_empty() or earlier.starts_with("<svg") or earlier.starts_with(header_line) {
+    expect result == CommandResult {}
+    expect read_file("a.svg") == run_command(command).stdout
+  } else {
+    expect result == refusal(2, not_replaced)
+    expect scenarios.read_file_bytes("a.svg") == copy earlier
+  }
+}
+
+type Opening = anything | picture | header
+
+test "a file is replaced exactly if it's empty, or begins as a picture or a table does" (
+  opening: Opening,
+  rest: List<u8>,
+  as_table: Bool,
+) with scenarios {
+  with_tool(() => {
+    start = ["", "<svg", header_line][Int(opening)]
+    expect_replaced_only_if_output(concat([start, rest]), as_table)
+    expect_replaced_only_if_output(concat([rest, start]), as_table)
+  })
+}
+
+test "a file that only nearly begins as a picture or a table does is kept" with scenarios {
+  with_tool(() => {
+    for start in ["<svg", header_line] {
+      for size in [0, 1, start.size - 1, start.size] {
+        for next in ["", "\r\n", ",remarks\n"] {
+          expect_replaced_only_if_output("{start[..size]}{next}", as_table: true)
+        }
+      }
+    }
+  })
+}
+
+// As in `tee week0 | schematics -o week0`.
+test "notes that are saved under --out's name during the run are kept" with scenarios {
+  with_tool(() => {
+    running = scenarios.start_command("-o week0")
+    running.type_text(week_1)
+    expect running.wait_for_exit(1s) is none
+
+    write_file("week0", week_1)
+    running.close_input()
+    expect running.wait_for_exit(1s) == 2
+    expect read_file("week0") == week_1
+  })
+}
+
 test "an earlier picture is replaced" with scenarios {
   with_tool(() => {
     expect run_command("week1 -o a.svg") == CommandResult {}

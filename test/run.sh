@@ -32,9 +32,33 @@ expect_text notes 'plant Pea'
 
 # Looking for notes in the output mustn't get in the way of a stream.
 "$PROGRAM" notes -o /dev/stdout | cmp - saved.svg
-echo earlier > log
-"$PROGRAM" notes -o /dev/stdout >> log
-tail -n +2 log | cmp - saved.svg
+"$PROGRAM" notes -o /dev/null
+mkfifo pipe
+timeout 20 cat pipe > piped &
+"$PROGRAM" notes -o pipe
+wait
+cmp piped saved.svg
+
+ln -s /dev/stdout to-stdout
+for stream in /dev/stdout /dev/fd/1 to-stdout /dev/stderr /dev/fd/2; do
+  echo earlier > log
+  "$PROGRAM" notes -o "$stream" >> log 2>&1
+  echo earlier | cat - saved.svg | cmp - log
+done
+
+# Under its own name, or by a link, the file that a stream goes to would be replaced.
+ln -s log to-log
+for name in log to-log; do
+  echo earlier > log
+  expect_exit 2 sh -c '"$PROGRAM" notes -o "$0" >> log' "$name"
+  expect_text err --out
+  echo earlier | cmp - log
+done
+
+# Nor does --out add to notes through a stream.
+cp notes kept
+expect_exit 2 sh -c '"$PROGRAM" -o /dev/stdout < notes >> notes'
+cmp notes kept
 
 expect_exit 2 "$PROGRAM" missing
 expect_text err 'no such file or folder'
