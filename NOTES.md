@@ -15,6 +15,7 @@ None.
 9. The table and the picture agree on every organ and tally.
 10. Every date in the range of `--from` and `--until` is shown once, in order, and no other is.
 11. Without those options, every picture and table is byte for byte as it was before they were added.
+12. `--out` replaces nothing but an empty file, a picture or a table, and never a file that the run reads.
 
 ## Other rules
 - Places are the same across the dates of one picture. Adding a later list may move things in the next picture.
@@ -46,4 +47,6 @@ None.
 - Notes are read as they look. Any run of spaces, of any kind, is one space, and any kind of line break ends a line. Invisible characters are dropped, even from a plant's title, and it doesn't matter how an accent was typed. Capitals do matter.
 - An organ can't be called `plant`, `leaves` or `date`, begin with `#`, or have a colon or a comma in its name.
 - Only the first mistake is reported, and then no picture or table is written.
-- `--out` never replaces a file of notes: one that the command reads, or any with a `plant` line. Nor does it replace a file that it can't read.
+- `--out` goes by a file's very first bytes. So it keeps a table that was saved again with a byte-order mark, CR LF or more columns, and an SVG that begins with `<?xml`. Nor does it replace a file that it can't read.
+- A refused `--out` is reported ahead of any mistake in the notes.
+- `--out` knows standard output and standard error by their usual names, such as `/dev/stdout` and `/dev/fd/1`, or by a link straight to one. If the stream goes to a file, it adds to that, unless the file has a `plant` line.

@@ -6,7 +6,7 @@ import ./notes { Kind }
 import ./plant { Plant }
 import ./timeline { Status }
 
-const header = "date,plant,organ,kind,stem,joint,order,state,new\n"
+pub const header = "date,plant,organ,kind,stem,joint,order,state,new\n"
 
 // One organ on one date.
 data Row { organ: Size, kind: Kind, status: Status, is_new: Bool }

@@ -5,6 +5,7 @@ import ./census
 import ./history
 import ./lines
 import ./notes { Mistake, Notes }
+import ./overwriting
 import ./period { Period }
 import ./plant { Plant }
 import ./sheet
@@ -26,30 +27,27 @@ Options is cli.Cli {
   until as "--until DATE"
 }
 
-// Saving the picture would destroy some of the notes.
-data OutIsNotes {}
+// No file is changed unless --out has passed its check.
+claim never uses files except [files.read, io.save_or_print]
+claim before io.save_or_print(_, _) { last check_out returned _ }
+
+fn check_out(options: Options) {
+  out = options.out else return
+  overwriting.check(out.path(), options.files.map(file => file.path()))
+}
 
 fn read_plants(options: Options) -> List<Plant> {
-  if options.out is some(out) { spare_notes(out.path()) }
+  // This comes first, as the notes may only seem wrong because --out took one of their files.
+  check_out(options)
 
   var all = Notes {}
   if options.files.is_empty() { all.read("stdin", decode("stdin", io.read_stdin())) }
   for file in options.files {
-    if options.out is some(out) and io.is_same_file(file.path(), out.path()) { fail OutIsNotes {} }
     name = "{file.text()}"
     all.read(name, decode(name, io.reader(file.path()).read_all()))
   }
 
   all.records.values().map(record => history.combine(record))
-}
-
-// Notes that this run doesn't read are at risk too, as in `-o week*` with the picture's name left
-// out. A pipe or a terminal isn't read, as it holds nothing to lose.
-fn spare_notes(out: Path) {
-  stat = io.stat(out) else return
-  if stat.kind is :file and stat.size > 0 and notes.names_a_plant(io.read(out).utf8_lossy()) {
-    fail OutIsNotes {}
-  }
 }
 
 fn decode(file: Str, bytes: [u8]) -> Text {
@@ -71,7 +69,7 @@ fn main() -> u8 {
   all = read_plants(options) catch e {
     return match e {
       Mistake(mistake) => report(1, "{mistake.source}: {mistake.message}")
-      OutIsNotes(_) => report(2, "--out names one of the notes' files")
+      overwriting.Refusal(refusal) => report(2, "{refusal}")
       io.Error(error) => report(2, "{error}")
     }
   }
@@ -90,6 +88,8 @@ fn main() -> u8 {
     ("picture", sheet.draw(plants))
   }
 
+  // Reading and drawing can take long enough for a file to be saved under that name meanwhile.
+  check_out(options) catch e { return report(2, "{e}") }
   io.save_or_print(options.out?.path(), add => add(output)) catch e {
     return report(3, "the {noun} couldn't be written: {e}")
   }

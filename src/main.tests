@@ -79,8 +79,7 @@ test "--table prints CSV in place of the picture, or saves it" with scenarios {
     expect run_command("--table week1 week2 -o a.csv") == CommandResult {}
     expect run_command("--table week1 -o a.csv") == CommandResult {}
     expect read_file("a.csv") == printed.stdout
-    expect run_command("--table week1 -o week2")
-      == refusal(2, "--out names one of the notes' files")
+    expect run_command("--table week1 -o week2") == refusal(2, not_replaced)
 
     lost = run_command("--table week1 -o nowhere/a.csv")
     expect lost.exit_code == 3 and lost.stderr.contains("the table couldn't be written")
@@ -94,10 +93,10 @@ test "the notes are never overwritten, and bad notes leave an earlier picture al
       == refusal(2, "--out names one of the notes' files")
     expect read_file("week2") == week_2
 
-    write_file("a.svg", "earlier")
+    write_file("a.svg", "<svg>earlier</svg>")
     expect run_command("week1 week1 -o a.svg")
       == refusal(1, "week1:4: main is already listed for 2027-03-01, at week1:4")
-    expect read_file("a.svg") == "earlier"
+    expect read_file("a.svg") == "<svg>earlier</svg>"
   })
 }
 
@@ -107,7 +106,7 @@ test "notes that only --out names aren't overwritten" with scenarios {
     write_file("week0", week_1)
     result = run_command("-o week0 week1 week2")
     expect read_file("week0") == week_1
-    expect result == refusal(2, "--out names one of the notes' files")
+    expect result == refusal(2, not_replaced)
   })
 }
 
@@ -141,7 +140,7 @@ test "no notes are overwritten, whatever they're called, and even if they have m
     write_file(name, kept)
     result = run_command(if is_piped_in { "-o {name}" } else { "week1 -o {name}" }, input: good)
     expect scenarios.read_file_bytes(name) == kept
-    expect result == refusal(2, "--out names one of the notes' files")
+    expect result == refusal(2, not_replaced)
   })
 }
 
@@ -209,9 +208,32 @@ test "an earlier picture is replaced" with scenarios {
   })
 }
 
+test "an earlier table is replaced, and a picture and a table replace each other" with scenarios {
+  with_tool(() => {
+    write_file("old.csv", "{header_line}2027-02-01,Bean,m,stem,,,0,seen,no\n")
+    for command in ["--table week1", "week1", "--table week1 week2"] {
+      expect run_command("{command} -o old.csv") == CommandResult {}
+      expect read_file("old.csv") == run_command(command).stdout
+    }
+  })
+}
+
+test "a file that the run reads is kept even if it's empty, as is one that can't be read"
+    with scenarios {
+  with_tool(() => {
+    write_file("week3", "")
+    expect run_command("week1 week3 -o week3") == refusal(2, "--out names one of the notes' files")
+    expect read_file("week3") == ""
+
+    scenarios.main_host().edit_disk(disk => { disk.denied = ["week2"] })
+    expect run_command("-o week2", input: week_1)
+      == refusal(2, "--out names a file that can't be read: \"week2\": access is denied")
+  })
+}
+
 test "whatever fails, the saved picture is the old one or the new one" with scenarios {
   with_tool(() => {
-    write_file("a.svg", "earlier")
+    write_file("a.svg", "<svg>earlier</svg>")
     check_all_or_nothing("week1 week2 -o a.svg")
   })
 }
@@ -619,14 +641,14 @@ test "a wrong or empty range is refused, and nothing is printed or saved" with s
       ("--from March --until April", refusal(2, "{no_date} --from and --until")),
     ]
 
-    write_file("earlier", "kept")
+    write_file("earlier", "<svg>kept</svg>")
     for (range, expected) in cases {
       for output in ["", " --table", " -o new", " --table -o earlier"] {
         expect run_command("{range}{output}", input: pea) == expected
       }
     }
 
-    expect read_file("new") is none and read_file("earlier") == "kept"
+    expect read_file("new") is none and read_file("earlier") == "<svg>kept</svg>"
     expect run_command("--from 2027-03-01", input: "# nothing yet")
       == refusal(1, "no plant has a date in the range")
   })
