@@ -71,6 +71,13 @@ spec fn all_agree(all: [Sighting]) -> Bool {
   }
 }
 
+// Something is written under this date, but not its `soil:` line.
+spec fn lacks_soil_line(record: Record, date: Date) -> Bool {
+  (record.sightings.any(seen => seen.date == date)
+      or record.loss_lines.any(line => line.date == date))
+    and not record.sightings.any(seen => seen.date == date and seen.site is :soil)
+}
+
 pub fn combine(record: Record) -> Plant {
   claim if not all_agree(record.sightings) { fails }
   claim if succeeds {
@@ -95,6 +102,13 @@ pub fn combine(record: Record) -> Plant {
   claim if succeeds { shows_only(result, record.sightings) }
   claim if succeeds {
     losses.are_matched(record.loss_lines, result.loss_lines, result.organs, result.dates)
+  }
+
+  // A list that leaves out even the main stem is no evidence that anything else is gone.
+  claim if succeeds {
+    every stage, date in result.dates {
+      if lacks_soil_line(record, date) { result.loses_only_by_lines(stage) }
+    }
   }
 
   arrangement = record.arrangement else fail Mistake {

@@ -21,6 +21,13 @@ pub data Model { leaves: Text, organs: List<Organ>, words: List<Text> }
 
 // Unless `is_short`, all of the dates are plain, and there are no loss lines.
 pub fn make_up(seed: u32, organ_count: Size, is_short: Bool = false) -> Model {
+  var made_up = draft(seed, organ_count, is_short)
+  while made_up.date_needing_soil() is some(date) { made_up.organs[0].listed[date] = true }
+  made_up
+}
+
+// Returns a plant whose notes are right, except that they may lack `soil:` lines that they need.
+pub fn draft(seed: u32, organ_count: Size, is_short: Bool) -> Model {
   var rng = random.new(seed)
   leaves = if rng.below(2) == 0 { "alternate" } else { "paired" }
   joint_count = 1 + rng.below(5)
@@ -65,7 +72,22 @@ fn Model.shorten(edit self, edit rng: random.Rng) {
   }
 }
 
-// Says whether one more loss line would be accepted.
+// Returns the earliest plain date that has organs or loss lines, has no `soil:` line, and would
+// shed an organ that no loss line takes.
+pub fn Model.date_needing_soil(self) -> Int? {
+  for date in 1..date_count {
+    has_lines = @organs.any(organ => organ.listed[date] or organ.loss_line?.0 == date)
+    if not @words[date].is_empty() or not has_lines or @organs[0].listed[date] { continue }
+    for at in 0..@organs.size {
+      is_lost = @is_standing(at, date - 1) and not @is_standing(at, date)
+      if is_lost and @taken(at, date) is none { return date }
+    }
+  }
+
+  none
+}
+
+// Says whether one more loss line would agree with the lists and the other loss lines.
 pub fn Model.can_lose(self, at: Size, date: Int) -> Bool {
   for earlier in 0..date {
     if @taken(at, earlier) is not none { return false }

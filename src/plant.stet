@@ -304,6 +304,13 @@ spec fn taken(plant: Plant, organ: Size, stage: Size) -> Loss? {
   taken(plant, (try plant.organs[organ].base).stem, stage)
 }
 
+// No organ is shed at this stage just for being left off its list.
+pub spec fn Plant.loses_only_by_lines(self, stage: Size) -> Bool {
+  every organ, ending in @endings {
+    if ending.stage == stage { taken(self, organ, stage) is not none }
+  }
+}
+
 // What a loss line takes never stands again.
 pub proof fn losses_last(plant: Plant, organ: Size, stage: Size, later: Size) {
   require organ < plant.organs.size, stage <= later < plant.dates.size
