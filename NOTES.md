@@ -14,8 +14,9 @@ None.
 8. A plant with nothing overlooked gives the same picture and table, whether its later dates are listed in full or as `changes` with `shed` lines, so long as both name a joint's new organs in the same order.
 9. The table and the picture agree on every organ and tally.
 10. Every date in the range of `--from` and `--until` is shown once, in order, and no other is.
-11. Without those options, every picture and table is byte for byte as it was before they were added.
+11. Without those options, every picture and table is byte for byte as it was before they were added, except as the rules below require.
 12. `--out` replaces nothing but an empty file, a picture or a table, and never a file that the run reads.
+13. No organ is shed just for being left off a list that has no `soil:` line, unless that date is empty.
 
 ## Other rules
 - Places are the same across the dates of one picture. Adding a later list may move things in the next picture.
@@ -24,11 +25,11 @@ None.
 - With a range, notes that have no plants at all are refused as having no date in the range.
 - Each plant has its own dates.
 - Nothing is marked new on a plant's first date.
-- An organ that a plain date leaves off is shed then, unless a later list or loss line shows that it still stood. A gap of any length counts as unobserved.
+- In notes that are accepted, an organ that a plain date leaves off is shed then, unless a later list or loss line shows that it still stood. A gap of any length counts as unobserved.
 - An organ that a plain date left off for good stays shed there, even if its stem is cut later.
 - A stem that's left off a plain date that has organs on it is unobserved, even if it's never listed again.
 - Unobserved branches count in the tally. Shed and cut ones don't.
-- A plain date with nothing under it means that the plant is gone.
+- A plant's other mistakes are reported ahead of a date that needs its `soil:` line.
 - A new name at the joint of a missing organ isn't queried, so `l1` for `L1` on a plain date is one organ shed and another new.
 - Of two loss lines that clash, the later by the calendar is refused, or on one date the one that's read later.
 - The table has names as they're written, even if a spreadsheet would take one for a formula.

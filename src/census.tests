@@ -15,8 +15,10 @@ test "an organ has a row while it stands, and on the date that it's lost" {
       main 2: leaf L, bud B
       date 2027-03-08
       B 3: flower F
+      shed: L
       date 2027-03-15
       main 2: stem B
+      shed: F
       """,
   )
 

@@ -152,6 +152,7 @@ test "two buds that will be a narrow fork don't look like one" {
       C 1: bud E, bud F
       D 1: stem G, stem H
       date 2027-03-08
+      soil: stem main
       C 1: stem E, stem F
       """,
   )

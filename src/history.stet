@@ -4,7 +4,7 @@ part proofs/history
 import time { Date }
 import ./endings { Clash }
 import ./losses { Losses }
-import ./notes { Joint, Kind, Mistake, Record, Sighting, Site, Visit }
+import ./notes { Heading, Joint, Kind, Mistake, Record, Sighting, Site, Visit }
 import ./plant { Base, NotAStem, Organ, Plant, is_in_order }
 import ./timeline { Evidence, Timeline }
 
@@ -130,8 +130,41 @@ pub fn combine(record: Record) -> Plant {
     }
   }
 
+  check_soil_lines(combined, record)
   proof sightings_are_shown(record.sightings, sightings, combined)
   combined
+}
+
+// A date with no `soil:` line may be a short one whose word was forgotten, so it isn't trusted to
+// shed what it leaves off. An empty date is, as that's how to say that the plant is gone.
+fn check_soil_lines(combined: Plant, record: Record) {
+  claim succeeds == every stage, date in combined.dates {
+    if lacks_soil_line(record, date) { combined.loses_only_by_lines(stage) }
+  }
+
+  doubtful = dates_lacking_soil_line(record)
+  for stage, date in combined.dates {
+    if not doubtful.has(date) { continue }
+    left_off = combined.first_left_off(stage) else continue
+    fail Mistake {
+      source: heading_of(date, record).source,
+      message: "{date} has no `soil:` line, and would shed {combined.organs[left_off].name}: "
+        + "write `changes` or `partial` after the date, "
+        + "or add `soil: stem {combined.organs[0].name}` to a full list",
+    }
+  }
+}
+
+fn dates_lacking_soil_line(record: Record) -> Set<Date> {
+  claim every date: Date { result.has(date) == lacks_soil_line(record, date) }
+
+  written = record.sightings.map(seen => seen.date) + record.loss_lines.map(line => line.date)
+  in_soil = record.sightings.filter(seen => seen.site is :soil).map(seen => seen.date)
+  Set.of(written).difference(Set.of(in_soil))
+}
+
+fn heading_of(date: Date, record: Record) -> Heading {
+  record.headings.get(date) else panic("a date has a heading")
 }
 
 fn visits_on(dates: [Date], record: Record) -> List<Visit> {
@@ -141,7 +174,7 @@ fn visits_on(dates: [Date], record: Record) -> List<Visit> {
       and every stage, date in dates { record.headings.get(date)?.visit == result[stage] }
   }
 
-  headings = dates.map(date => record.headings.get(date) else panic("a date has a heading"))
+  headings = dates.map(date => heading_of(date, record))
   if headings.first() is some(first) and first.visit is not :full {
     fail Mistake {
       source: first.source,

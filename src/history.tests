@@ -127,15 +127,34 @@ fn is_at_fault(at: Size, lines: [Line]) -> Bool {
   })
 }
 
+// Returns the earliest day with no `soil:` line that's the first after some organ was last known.
+fn day_needing_soil(lines: [Line]) -> Day? {
+  last_days = Name.all.filter_map(name => {
+    known = lines.filter(line => line.name == name or stems_below(line, lines).has(name))
+    known.map(line => line.day).max()
+  })
+
+  last_days
+    .filter_map(last => lines.map(line => line.day).filter(day => day > last).min())
+    .filter(day => not lines.any(line => line.day == day and line.on is none))
+    .min()
+}
+
 // The claims say what becomes of notes that are accepted, but not that good ones are.
 fn expect_judged_rightly(lines: [Line]) {
   faults = List.filled_by(lines.size, at => is_at_fault(at, lines))
   _ = plant_from("plant A\nleaves paired\n{lines.map(line => line.text()).join("")}") catch e {
-    expect e.source.line % 2 == 0 and faults[e.source.line / 2 - 2]
+    if faults.has(true) {
+      expect e.source.line % 2 == 0 and faults[e.source.line / 2 - 2]
+    } else {
+      first = lines.find_where(line => line.day == day_needing_soil(lines))
+      expect first.map(at => 2 * at + 3) == e.source.line
+    }
+
     return
   }
 
-  expect not faults.has(true)
+  expect not faults.has(true) and day_needing_soil(lines) is none
 }
 
 const sound_lines: List<Line> = [

@@ -21,6 +21,7 @@ test "a shoot that's only listed later has its angle kept, and its leaf makes wa
     soil: stem main
     main 2: leaf L, bud B
     date 2027-03-08
+    soil: stem main
     main 2: stem B
     B 1: leaf M
     """)

@@ -16,10 +16,12 @@ const first_week = """
 
   """
 
-fn complaint(later: Str) -> Text {
-  _ = plant_from("{first_week}{later}") catch e { return "{e.source}: {e.message}" }
+fn verdict(notes: Str) -> Text {
+  _ = plant_from(notes) catch e { return "{e.source}: {e.message}" }
   "accepted"
 }
+
+fn complaint(later: Str) -> Text { verdict("{first_week}{later}") }
 
 // Returns the statuses of main, S, T and L on each date after the first.
 fn statuses(later: Str) -> List<Text> {
@@ -116,7 +118,7 @@ test "notes are refused at each date that needs a `soil:` line, until none does"
   }
 }
 
-test "any one more loss line is accepted, or else named in the refusal" (
+test "any one more loss line is accepted, needs a `soil:` line, or is named in the refusal" (
   seed: u32,
   organ_count: OrganCount,
 ) {
@@ -125,13 +127,15 @@ test "any one more loss line is accepted, or else named in the refusal" (
   added = "n:{notes.lines().size + 2}"
   for at in 0..organ_count {
     for date in 0..date_count {
-      _ = plant_from("{notes}{made_up.heading(date)}\ncut: o{at}") catch e {
-        expect not made_up.can_lose(at, date)
-        expect "{e.source}" == added or e.message.ends_with(", at {added}")
-        continue
+      longer = "{notes}{made_up.heading(date)}\ncut: o{at}"
+      if made_up.can_lose(at, date) {
+        var pruned = copy made_up
+        pruned.organs[at].loss_line = (date, "cut")
+        expect_soil_lines_checked(pruned, longer)
+      } else {
+        refusal = verdict(longer)
+        expect refusal.starts_with("{added}: ") or refusal.ends_with(", at {added}")
       }
-
-      expect made_up.can_lose(at, date)
     }
   }
 }

@@ -532,6 +532,18 @@ test "a plain date with just a leaf's loss line is refused, even outside the ran
   })
 }
 
+test "the earliest date that needs a `soil:` line is refused where it's first headed"
+    with scenarios {
+  with_tool(() => {
+    write_file("a", "{two_leaves}date 2027-03-15\nmain 3: leaf L3\ndate 2027-03-08\n")
+    write_file("b", "plant Pea\ndate 2027-03-08\nmain 2: leaf L2\n")
+    write_file("c", "plant Pea\ndate 2027-03-08\nsoil: stem main\n")
+    expect run_command("a").exit_code == 0
+    expect run_command("a b") == no_soil_line("a:9", "2027-03-08", "L1")
+    expect run_command("a b c") == no_soil_line("a:7", "2027-03-15", "L2")
+  })
+}
+
 test "plain dates with no `soil:` line are accepted if they shed nothing unasked" with scenarios {
   with_tool(() => {
     later = """

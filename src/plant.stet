@@ -311,6 +311,25 @@ pub spec fn Plant.loses_only_by_lines(self, stage: Size) -> Bool {
   }
 }
 
+// Returns the first organ that's shed at this stage with no loss line to take it.
+pub fn Plant.first_left_off(self, stage: Size) -> Size? {
+  require stage < @dates.size
+
+  claim (result is none) == @loses_only_by_lines(stage)
+
+  for at, organ in @organs {
+    if @endings[at].stage != stage or @loss_lines[at] is not none { continue }
+    if organ.base is some(base) and @endings[base.stem].stage == stage { continue }
+    if organ.base is some(base) {
+      proof losses_last(self, base.stem, stage, stage)
+    }
+
+    return at
+  }
+
+  none
+}
+
 // What a loss line takes never stands again.
 pub proof fn losses_last(plant: Plant, organ: Size, stage: Size, later: Size) {
   require organ < plant.organs.size, stage <= later < plant.dates.size

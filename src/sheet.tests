@@ -44,7 +44,7 @@ test "each date marks what's new, flowering, unobserved and shed" {
 }
 
 test "a new branch is marked new, even if its first list only has what grows on it" {
-  lists = "main 1: bud B\ndate 2027-03-08\nB 1: leaf L\ndate 2027-03-15\nmain 1: stem B"
+  lists = "main 1: bud B\ndate 2027-03-08\nB 1: leaf L\ndate 2027-03-15\nmain 1: stem B\nshed: L"
   panels = panels_of(draw([one_date_plant("alternate", lists)]))
   expect panels.map(panel => panel.organ("B")?.class)
     == ["bud seen", "stem unobserved new", "stem seen"]

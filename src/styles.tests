@@ -74,7 +74,7 @@ fn parts_of(svg: Str) -> List<Nest> {
 }
 
 test "the thick stretch of an unobserved stem is dashed too" {
-  lists = "main 1: bud A, bud B\ndate 2027-03-08\nmain 1: bud A"
+  lists = "main 1: bud A, bud B\ndate 2027-03-08\nmain 1: bud A\nshed: B"
   parts = parts_of(sheet.draw([one_date_plant("alternate", lists)]))
   thick = parts.last_where(part => part[part.size - 1] == ["swelling"]) else panic("it's crowded")
   expect look(thick) == "strong dashed"

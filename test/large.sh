@@ -85,3 +85,10 @@ awk 'BEGIN {
 }' > dropped
 "$PROGRAM" crowded dropped -o crowded.svg
 expect_count crowded.svg 'class="flower shed"' 20000
+
+# A plain date with no soil line would shed the lowest stem, which this cut doesn't take.
+printf 'plant Deep\ndate 2027-03-08\ncut: S1\n' > careless
+code=0
+"$PROGRAM" deep careless 2> refusal || code=$?
+[ "$code" = 1 ]
+expect_count refusal 'careless:2: 2027-03-08 has no `soil:` line, and would shed S0:' 1
