@@ -126,6 +126,12 @@ test "notes with no `plant` line that can be read aren't overwritten" with scena
   })
 }
 
+const header_line = "date,plant,organ,kind,stem,joint,order,state,new\n"
+
+fn begins_as_output(bytes: [u8]) -> Bool {
+  bytes.starts_with("<svg") or bytes.starts_with(header_line)
+}
+
 test "no notes are overwritten, whatever they're called, and even if they have mistakes" (
   seed: u32,
   above: Text,
@@ -139,19 +145,18 @@ test "no notes are overwritten, whatever they're called, and even if they have m
     kept = concat([above, "\n", good, below])
     write_file(name, kept)
     result = run_command(if is_piped_in { "-o {name}" } else { "week1 -o {name}" }, input: good)
-    expect scenarios.read_file_bytes(name) == kept
-    expect result == refusal(2, not_replaced)
+    is_kept = not begins_as_output(kept)
+    expect (scenarios.read_file_bytes(name) == kept) == is_kept
+    expect result == if is_kept { refusal(2, not_replaced) } else { CommandResult {} }
   })
 }
-
-const header_line = "date,plant,organ,kind,stem,joint,order,state,new\n"
 
 // Tries to save a picture or a table over a file that holds these bytes.
 fn expect_replaced_only_if_output(earlier: [u8], as_table: Bool) {
   command = if as_table { "--table week1" } else { "week1" }
   write_file("a.svg", earlier)
   result = run_command("{command} -o a.svg")
-  if earlier.is_empty() or earlier.starts_with("<svg") or earlier.starts_with(header_line) {
+  if earlier.is_empty() or begins_as_output(earlier) {
     expect result == CommandResult {}
     expect read_file("a.svg") == run_command(command).stdout
   } else {
