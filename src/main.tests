@@ -56,6 +56,15 @@ test "bad notes exit with 1, and a file that can't be read with 2" with scenario
   })
 }
 
+test "a week that's added as UTF-16 is refused" with scenarios {
+  with_tool(() => {
+    first = "plant Pea\nleaves alternate\ndate 2027-03-01\nsoil: stem main\nmain 1: leaf Л1\n"
+    second = "date 2027-03-08\r\nsoil: stem main\r\nmain 1: leaf Л1\r\n"
+    write_file("pea.txt", concat([first, utf16(second)]))
+    expect run_command("--table pea.txt") == refusal(1, "pea.txt:6: this isn't UTF-8")
+  })
+}
+
 test "--out saves what would have been printed" with scenarios {
   with_tool(() => {
     expect run_command("week1 -o a.svg") == CommandResult {}
