@@ -65,6 +65,26 @@ test "a week that's added as UTF-16 is refused" with scenarios {
   })
 }
 
+test "notes are refused at the first byte that's zero or isn't UTF-8, wherever it is" (
+  zero_at: u16,
+  other: (u16, Bool)?,
+  is_piped_in: Bool,
+) with scenarios {
+  with_tool(() => {
+    var bytes = concat(["# Bench 4\n", week_1, "\n", week_2])
+    bytes.insert(zero_at % (bytes.size + 1), 0)
+    if other is some((at, is_zero)) {
+      bytes.insert(at % (bytes.size + 1), if is_zero { 0 } else { 0xff })
+    }
+
+    first = bytes.find_where(byte => byte is 0 | 0xff) else panic("one was put in")
+    line = 1 + bytes[..first].count(byte => byte == '\n')
+    write_file("n", bytes)
+    (command, name) = if is_piped_in { ("", "stdin") } else { ("n", "n") }
+    expect run_command(command, input: bytes) == refusal(1, "{name}:{line}: this isn't UTF-8")
+  })
+}
+
 test "--out saves what would have been printed" with scenarios {
   with_tool(() => {
     expect run_command("week1 -o a.svg") == CommandResult {}

@@ -51,6 +51,9 @@ pub data Notes { records: Map<Text, Record> = Map() }
 
 // Adds one file's notes. A plant may go on from an earlier file, but each file has to name it.
 pub fn Notes.read(edit self, file: Str, text: Str) {
+  // UTF-16 can pass for UTF-8 with zero bytes in it, but its names would be garbled.
+  proved require not text.bytes.has(0)
+
   var plant: Text? = none, date: Date? = none
   for index, line in lines.as_seen(text) {
     invariant if date is some(day) and plant is some(name) and @records.get(name) is some(record) {

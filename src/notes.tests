@@ -145,7 +145,7 @@ const line_ends: List<Text> = [
 ]
 
 const unseen: List<Text> = [
-  "\u{0}",
+  "\u{1}",
   "\u{1a}",
   "\u{ad}",
   "\u{200b}",
