@@ -45,7 +45,7 @@ None.
 - Orders above 5 reuse the colors of orders 2 to 5.
 - A lost branch fades with all that it bore, and from the next date leaves just one mark, whose shape says whether it was shed or cut.
 - A new flower's glow is as plain as a new leaf's.
-- Notes are read as they look. Any run of spaces, of any kind, is one space, and any kind of line break ends a line. Invisible characters are dropped, even from a plant's title, and it doesn't matter how an accent was typed. Capitals do matter.
+- Notes are read as they look. Any run of spaces, of any kind, is one space, and any kind of line break ends a line. Invisible characters other than a zero byte are dropped, even from a plant's title, and it doesn't matter how an accent was typed. Capitals do matter.
 - An organ can't be called `plant`, `leaves` or `date`, begin with `#`, or have a colon or a comma in its name.
 - Only the first mistake is reported, and then no picture or table is written.
 - `--out` goes by a file's very first bytes. So it keeps a table that was saved again with a byte-order mark, CR LF or more columns, and an SVG that begins with `<?xml`. Nor does it replace a file that it can't read.

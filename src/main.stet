@@ -51,12 +51,12 @@ fn read_plants(options: Options) -> List<Plant> {
 }
 
 fn decode(file: Str, bytes: [u8]) -> Text {
-  bytes.utf8() else {
-    var good = 0
-    while bytes.decode_char(good) is some((_, size)) { good += size }
-    line = lines.as_seen(bytes[..good].utf8_lossy()).size
-    fail Mistake { source: notes.Source { file, line }, message: "this isn't UTF-8" }
-  }
+  if not bytes.has(0) and bytes.utf8() is some(text) { return text }
+
+  var good = 0
+  while bytes.decode_char(good) is some((_, size)) and bytes[good] != 0 { good += size }
+  line = lines.as_seen(bytes[..good].utf8_lossy()).size
+  fail Mistake { source: notes.Source { file, line }, message: "this isn't UTF-8" }
 }
 
 fn report(exit_code: u8, message: Str) -> u8 {
