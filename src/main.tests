@@ -792,6 +792,39 @@ test "--until saves just the panels and the numbered lines up to then" with scen
   })
 }
 
+const unsprouted = "plant B\nleaves alternate\ndate 2027-03-01\ndate 2027-03-08\n"
+const late = """
+  plant A
+  leaves alternate
+  date 2027-03-01
+  date 2027-03-08
+  soil: stem main
+  main 1: leaf L1
+
+  """
+
+test "a seed that hasn't come up has a row of bare soil, in its turn" with scenarios {
+  with_tool(() => {
+    write_file("tray.txt", "{unsprouted}{late}")
+    expect run_command("tray.txt -o tray.svg") == CommandResult {}
+    svg = read_file("tray.svg") else panic("it's saved")
+    (above_a, some(_)) = svg.cut_text(">A <tspan") else panic("A has a row")
+    expect above_a.contains(">B <tspan")
+    expect viewer.panels_of(above_a).map(panel => panel.texts.join(" "))
+      == ["2027-03-01 no side branches", "2027-03-08 no side branches"]
+    expect viewer.panels_of(svg).map(panel => panel.organs.size) == [0, 0, 0, 2]
+  })
+}
+
+test "a seed that hasn't come up has no rows in the table" with scenarios {
+  with_tool(() => {
+    rows = "2027-03-08,A,L1,leaf,main,1,,seen,yes\n2027-03-08,A,main,stem,,,0,seen,yes\n"
+    expect run_command("--table", input: "{unsprouted}{late}")
+      == CommandResult { stdout: "{header_line}{rows}" }
+    expect run_command("--table", input: unsprouted) == CommandResult { stdout: header_line }
+  })
+}
+
 const greenhouse: [u8] = embed "../examples/greenhouse.txt"
 
 // The digests are of what the command wrote before it had --from and --until.
