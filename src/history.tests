@@ -42,6 +42,19 @@ test "a plant needs its leaf arrangement and one main stem" {
     == "n:4: main is in the soil, so it has to be a stem"
 }
 
+test "a seed needs its leaves, a plain first date, and nothing under its dates" {
+  seed = "plant A\nleaves paired\ndate 2027-03-01"
+  expect complaint(seed) == "accepted"
+  expect complaint("plant A\ndate 2027-03-01")
+    == "n:1: A needs `leaves alternate` or `leaves paired`"
+  expect complaint("{seed} changes")
+    == "n:3: 2027-03-01 is the earliest date of A, so it can't be `changes`"
+
+  line = each("main 1: leaf L", "shed: L", "cut: main")
+  expect complaint("{seed}\n{next_week}\n{line}")
+    == "n:1: A needs a main stem, such as `soil: stem main`"
+}
+
 test "a plant's earliest date can't be short, wherever it's written" {
   word = each("changes", "partial")
   expect complaint("{heading}date 2027-02-01 {word}")

@@ -190,9 +190,5 @@ test "with nothing overlooked, stopping at a date is like notes that end there" 
   full = between(1, last, plant_from(complete_notes(made_up, none)))
   short = between(1, last, plant_from(complete_notes(made_up, seed)))
   expect sheet.draw([short]) == sheet.draw([full])
-
-  // Notes that end before the plant comes up have no main stem, and are refused.
-  if made_up.kind(0, last - 1) is not none {
-    expect sheet.draw([full]) == sheet.draw([plant_from(complete_notes(made_up, none, last))])
-  }
+  expect sheet.draw([full]) == sheet.draw([plant_from(complete_notes(made_up, none, last))])
 }

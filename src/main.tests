@@ -825,6 +825,29 @@ test "a seed that hasn't come up has no rows in the table" with scenarios {
   })
 }
 
+type FewVisits = List<notes.Visit> where it.size <= 3
+
+test "on any dates and in any range, a seed is shown as a late plant is before it comes up" (
+  visits: FewVisits,
+  days: (model.Day, model.Day),
+  is_alone: Bool,
+  as_table: Bool,
+) with scenarios {
+  with_tool(() => {
+    var seed = "plant B\nleaves paired\ndate 2027-03-02\n"
+    for at, visit in visits {
+      seed.add("date 2027-03-0{at + 3} {if visit is :full { "" } else { visit.name }}\n")
+    }
+
+    (first, last) = (min(days.0, days.1), max(days.0, days.1))
+    range = "--from 2027-03-0{first} --until 2027-03-0{last}"
+    command = if as_table { "{range} --table" } else { range }
+    others = if is_alone { "" } else { pea }
+    expect run_command(command, input: "{seed}{others}")
+      == run_command(command, input: "{seed}date 2027-04-01\nsoil: stem main\n{others}")
+  })
+}
+
 const greenhouse: [u8] = embed "../examples/greenhouse.txt"
 
 // The digests are of what the command wrote before it had --from and --until.
