@@ -17,6 +17,8 @@ None.
 11. Without those options, every picture and table is byte for byte as it was before they were added, except as the rules below require.
 12. `--out` replaces nothing but an empty file, a picture or a table, and never a file that the run reads.
 13. No organ is shed just for being left off a list that has no `soil:` line, unless that date is empty.
+14. Notes with a zero byte in them are refused.
+15. A seed that hasn't come up gets its row, and doesn't keep other plants from being drawn.
 
 ## Other rules
 - Places are the same across the dates of one picture. Adding a later list may move things in the next picture.

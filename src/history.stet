@@ -120,7 +120,13 @@ pub fn combine(record: Record) -> Plant {
   visits = visits_on(dates, record)
   lost = losses.by_name(record.loss_lines)
   sightings = by_organ(record.sightings, lost)
-  organs = connect(find_main_stem(record, sightings), sightings, dates)
+  is_unsprouted = not dates.is_empty() and sightings.is_empty() and lost.is_empty()
+  organs = if is_unsprouted {
+    List<Organ>()
+  } else {
+    connect(find_main_stem(record, sightings), sightings, dates)
+  }
+
   loss_lines = losses.by_organ(lost, organs, dates)
   prove losses.are_matched(record.loss_lines, loss_lines, organs, dates)
   combined = Plant(record.name, arrangement, dates, visits, organs, loss_lines) catch e {

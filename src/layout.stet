@@ -76,6 +76,8 @@ pub fn place_organs(plant: Plant) -> List<Place> {
     }
   }
 
+  if plant.organs.is_empty() { return [] }
+
   knots = seating.seat_organs(plant)
   paths = trace_stems(knots, proof_only(plant))
   var poses = List.filled(knots.size, Pose { point: Point { x: 0, y: 0 }, angle: 0.0 })
@@ -101,7 +103,7 @@ pub fn place_organs(plant: Plant) -> List<Place> {
 
 // Returns each stem's base, and then a point for each of its knots.
 fn trace_stems(knots: [List<Knot>], plant: ProofOnly<Plant>) -> List<List<Point>> {
-  proved require is_seated(knots, plant)
+  proved require is_seated(knots, plant), not knots.is_empty()
 
   claim are_paths(result, knots)
 

@@ -45,9 +45,10 @@ pub spec fn is_in_order(dates: [Date]) -> Bool {
   }
 }
 
-// The main stem comes first, and every other organ comes after its stem.
+// The main stem comes first, and every other organ comes after its stem. A seed that hasn't come up
+// has no organs at all.
 pub fn is_tree(organs: [Organ], stage_count: Size) -> Bool {
-  organs.size > 0 and stage_count > 0 and every at, organ in organs {
+  stage_count > 0 and every at, organ in organs {
     organ.timeline.stages.size == stage_count
       and if organ.base is some(base) { base.stem < at } else { at == 0 }
   }
@@ -423,7 +424,7 @@ pub fn Plant.tally(self, stage: Size) -> List<Size> {
     }
   }
 
-  highest = @orders.max() else panic("a plant has a main stem")
+  highest = @orders.max() else 0  // A seed still gets a count for order 0.
   var counts = List<Size>.filled(highest + 1, 0)
   for at in 0..@organs.size {
     invariant every order, count in counts { count == @stems_among(at, order, stage) }

@@ -81,7 +81,7 @@ pub spec fn holds_every_knot(rows: [Row], knots: [List<Knot>], plant: Plant) -> 
 // The first row is the soil. The main stem has a node in every row, even above its tip, so that
 // each shoot stays on its own side of the plant.
 pub fn stack(knots: [List<Knot>], plant: ProofOnly<Plant>) -> List<Row> {
-  proved require is_seated(knots, plant)
+  proved require is_seated(knots, plant), not knots.is_empty()
 
   claim is_stacked(result) and holds_every_knot(result, knots, plant)
 

@@ -122,7 +122,7 @@ fn draw_plant(
   Band {
     picture: """
       <text class="name" y="22">{plant.name} <tspan class="faint">{plant.arrangement.name} leaves</tspan></text>
-      {draw_joint_lines(places[0], soil, width)}{panels}
+      {draw_joint_lines(places, soil, width)}{panels}
       """,
     width: max(width, unicode.display_width(plant.name) * name_letter_width + min_panel_width),
     height: soil + date_height + tallies.height(),
@@ -130,7 +130,8 @@ fn draw_plant(
 }
 
 // Rules a numbered line through each of the main stem's joints, to lead the eye from date to date.
-fn draw_joint_lines(main: Place, soil: Int, width: Int) -> Html {
+fn draw_joint_lines(places: [Place], soil: Int, width: Int) -> Html {
+  main = places.first() else return ""
   var lines = List<Html>()
   for step, knot in main.knots {
     if step > 0 and main.knots[step - 1].joint == knot.joint { continue }

@@ -73,6 +73,7 @@ proof fn forks_once(
 
 proof fn next_row_is_right(row: [Node], nodes: [Node], at: Int, knots: [List<Knot>], plant: Plant) {
   require is_seated(knots, plant),
+    not knots.is_empty(),
     at >= 0,
     is_row(row, at, knots, plant),
     grows_from(nodes, row, knots)
