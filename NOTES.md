@@ -41,6 +41,7 @@ None.
 - The notes don't say which side an organ is on. Alternate leaves change sides with each joint number, and a leaf at a shoot's joint 1 faces away from its parent.
 - Two leaves at one joint face each other even on an alternate plant, as seed leaves do.
 - At a joint, the first bud, flower or shoot to be seen sits above the first leaf, and so on. Those first seen on the same date go in the order that they're written. A joint with more than fits is drawn as a thick stretch of stem.
+- A joint counts all that it ever bore, even what was never there together. So a leaf that replaces a shed one goes on the other side.
 - A shoot, and the bud that it grows from, set out at least 22 degrees from their stem.
 - No internode leans more than 45 degrees, so joints are further apart in height where shoots have far to go sideways.
 - Up to five bare joints in a row are drawn. A longer run is shown as a break in the stem. A stem's first joint is always drawn, and a bare stem ends there.
@@ -49,6 +50,8 @@ None.
 - A new flower's glow is as plain as a new leaf's.
 - Notes are read as they look. Any run of spaces, of any kind, is one space, and any kind of line break ends a line. Invisible characters other than a zero byte are dropped, even from a plant's title, and it doesn't matter how an accent was typed. Capitals do matter.
 - An organ can't be called `plant`, `leaves` or `date`, begin with `#`, or have a colon or a comma in its name.
+- A comment has to have a line to itself, so `plant Pea # moved` names a plant "Pea # moved".
+- An option that's given twice takes its last value.
 - Only the first mistake is reported, and then no picture or table is written.
 - `--out` goes by a file's very first bytes. So it keeps a table that was saved again with a byte-order mark, CR LF or more columns, and an SVG that begins with `<?xml`. Nor does it replace a file that it can't read.
 - A refused `--out` is reported ahead of any mistake in the notes.
