@@ -321,6 +321,8 @@ pub fn Plant.first_left_off(self, stage: Size) -> Size? {
   for at, organ in @organs {
     if @endings[at].stage != stage or @loss_lines[at] is not none { continue }
     if organ.base is some(base) and @endings[base.stem].stage == stage { continue }
+
+    // Its stem still stands, so no loss line further down takes it either.
     if organ.base is some(base) {
       proof losses_last(self, base.stem, stage, stage)
     }
