@@ -37,3 +37,10 @@ pub fn one_date_plant(leaves: Str, lists: Str) -> Plant {
 pub fn between(first: Int, last: Int, take subject: Plant) -> Plant {
   subject.during(Period { from: march(first), until: march(last) }) else panic("it has a date then")
 }
+
+// Returns the text as Windows writes it, with no byte-order mark.
+pub fn utf16(text: Str) -> List<u8> {
+  var bytes = List<u8>()
+  for letter in text.chars { bytes.put_le16(u16(Int(letter))) }
+  bytes
+}

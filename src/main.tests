@@ -2,28 +2,12 @@
 import codec
 import sha256
 import server/scenarios { CommandResult, check_all_or_nothing, read_file, run_command, write_file }
+import ./command { header_line, refusal, week_1, week_2, with_tool }
+import ./helpers { utf16 }
 import ./model
 import ./viewer
 
-const week_1 = "plant A\nleaves alternate\ndate 2027-03-01\nsoil: stem main\nmain 1: bud B1\n"
-const week_2 = "plant A\ndate 2027-03-08\nsoil: stem main\nmain 1: stem B1\nB1 1: leaf L1\n"
-
-fn with_tool(scene: fn()) {
-  scenarios.run(main, autostart: false, files: [("week1", week_1), ("week2", week_2)], scene)
-}
-
-fn refusal(exit_code: u8, message: Str) -> CommandResult {
-  CommandResult { exit_code, stderr: "schematics: {message}\n" }
-}
-
 const not_replaced = "--out names a file that isn't a picture or a table"
-
-// Returns the text as Windows writes it, with no byte-order mark.
-fn utf16(text: Str) -> List<u8> {
-  var bytes = List<u8>()
-  for letter in text.chars { bytes.put_le16(u16(Int(letter))) }
-  bytes
-}
 
 test "notes come from files or from standard input" with scenarios {
   with_tool(() => {
@@ -154,8 +138,6 @@ test "notes with no `plant` line that can be read aren't overwritten" with scena
     expect scenarios.read_file_bytes("week0") == kept
   })
 }
-
-const header_line = "date,plant,organ,kind,stem,joint,order,state,new\n"
 
 fn begins_as_output(bytes: [u8]) -> Bool {
   bytes.starts_with("<svg") or bytes.starts_with(header_line)
