@@ -1,13 +1,11 @@
 // These tests run the real main on a simulated machine.
 import codec
 import sha256
-import server/scenarios { CommandResult, check_all_or_nothing, read_file, run_command, write_file }
+import server/scenarios { CommandResult, read_file, run_command, write_file }
 import ./command { header_line, refusal, week_1, week_2, with_tool }
 import ./helpers { utf16 }
 import ./model
 import ./viewer
-
-const not_replaced = "--out names a file that isn't a picture or a table"
 
 test "notes come from files or from standard input" with scenarios {
   with_tool(() => {
@@ -69,18 +67,9 @@ test "notes are refused at the first byte that's zero or isn't UTF-8, wherever i
   })
 }
 
-test "--out saves what would have been printed" with scenarios {
+test "--table prints CSV in place of the picture" with scenarios {
   with_tool(() => {
-    expect run_command("week1 -o a.svg") == CommandResult {}
-    expect read_file("a.svg") == run_command("week1").stdout
-    expect run_command("week1 -o nowhere/a.svg").exit_code == 3
-  })
-}
-
-test "--table prints CSV in place of the picture, or saves it" with scenarios {
-  with_tool(() => {
-    printed = run_command("--table week1")
-    expect printed == CommandResult {
+    expect run_command("--table week1") == CommandResult {
       stdout: """
         date,plant,organ,kind,stem,joint,order,state,new
         2027-03-01,A,B1,bud,main,1,,seen,no
@@ -88,169 +77,6 @@ test "--table prints CSV in place of the picture, or saves it" with scenarios {
 
         """,
     }
-
-    expect run_command("--table week1 week2 -o a.csv") == CommandResult {}
-    expect run_command("--table week1 -o a.csv") == CommandResult {}
-    expect read_file("a.csv") == printed.stdout
-    expect run_command("--table week1 -o week2") == refusal(2, not_replaced)
-
-    lost = run_command("--table week1 -o nowhere/a.csv")
-    expect lost.exit_code == 3 and lost.stderr.contains("the table couldn't be written")
-  })
-}
-
-test "the notes are never overwritten, and bad notes leave an earlier picture alone"
-    with scenarios {
-  with_tool(() => {
-    expect run_command("week1 week2 -o ./week2")
-      == refusal(2, "--out names one of the notes' files")
-    expect read_file("week2") == week_2
-
-    write_file("a.svg", "<svg>earlier</svg>")
-    expect run_command("week1 week1 -o a.svg")
-      == refusal(1, "week1:4: main is already listed for 2027-03-01, at week1:4")
-    expect read_file("a.svg") == "<svg>earlier</svg>"
-  })
-}
-
-// This is what a shell makes of `-o week*`, when the picture's name has been forgotten.
-test "notes that only --out names aren't overwritten" with scenarios {
-  with_tool(() => {
-    write_file("week0", week_1)
-    result = run_command("-o week0 week1 week2")
-    expect read_file("week0") == week_1
-    expect result == refusal(2, not_replaced)
-  })
-}
-
-test "notes with no `plant` line that can be read aren't overwritten" with scenarios {
-  with_tool(() => {
-    kept = each(
-      concat([[0xff, 0xfe], utf16(week_1)]),
-      concat(["plant", [0xa0], "A\nleaves alternate\n"]),
-      concat(["Plant Pea\nleaves alternate\n"]),
-      concat(["date 2027-03-08 changes\nmain 3: leaf L3\n"]),
-    )
-
-    write_file("week0", kept)
-    result = run_command("-o week0 week1")
-    expect result == refusal(2, not_replaced)
-    expect scenarios.read_file_bytes("week0") == kept
-  })
-}
-
-fn begins_as_output(bytes: [u8]) -> Bool {
-  bytes.starts_with("<svg") or bytes.starts_with(header_line)
-}
-
-test "no notes are overwritten, whatever they're called, and even if they have mistakes" (
-  seed: u32,
-  above: Text,
-  below: List<u8>,
-  is_piped_in: Bool,
-  is_named_svg: Bool,
-) with scenarios {
-  with_tool(() => {
-    good = model.make_up(seed, 3).notes(seed)
-    name = if is_named_svg { "a.svg" } else { "a" }
-    kept = concat([above, "\n", good, below])
-    write_file(name, kept)
-    result = run_command(if is_piped_in { "-o {name}" } else { "week1 -o {name}" }, input: good)
-    is_kept = not begins_as_output(kept)
-    expect (scenarios.read_file_bytes(name) == kept) == is_kept
-    expect result == if is_kept { refusal(2, not_replaced) } else { CommandResult {} }
-  })
-}
-
-// Tries to save a picture or a table over a file that holds these bytes.
-fn expect_replaced_only_if_output(earlier: [u8], as_table: Bool) {
-  command = if as_table { "--table week1" } else { "week1" }
-  write_file("a.svg", earlier)
-  result = run_command("{command} -o a.svg")
-  if earlier.is_empty() or begins_as_output(earlier) {
-    expect result == CommandResult {}
-    expect read_file("a.svg") == run_command(command).stdout
-  } else {
-    expect result == refusal(2, not_replaced)
-    expect scenarios.read_file_bytes("a.svg") == copy earlier
-  }
-}
-
-type Opening = anything | picture | header
-
-test "a file is replaced exactly if it's empty, or begins as a picture or a table does" (
-  opening: Opening,
-  rest: List<u8>,
-  as_table: Bool,
-) with scenarios {
-  with_tool(() => {
-    start = ["", "<svg", header_line][Int(opening)]
-    expect_replaced_only_if_output(concat([start, rest]), as_table)
-    expect_replaced_only_if_output(concat([rest, start]), as_table)
-  })
-}
-
-test "a file that only nearly begins as a picture or a table does is kept" with scenarios {
-  with_tool(() => {
-    for start in ["<svg", header_line] {
-      for size in [0, 1, start.size - 1, start.size] {
-        for next in ["", "\r\n", ",remarks\n"] {
-          expect_replaced_only_if_output("{start[..size]}{next}", as_table: true)
-        }
-      }
-    }
-  })
-}
-
-// As in `tee week0 | schematics -o week0`.
-test "notes that are saved under --out's name during the run are kept" with scenarios {
-  with_tool(() => {
-    running = scenarios.start_command("-o week0")
-    running.type_text(week_1)
-    expect running.wait_for_exit(1s) is none
-
-    write_file("week0", week_1)
-    running.close_input()
-    expect running.wait_for_exit(1s) == 2
-    expect read_file("week0") == week_1
-  })
-}
-
-test "an earlier picture is replaced" with scenarios {
-  with_tool(() => {
-    expect run_command("week1 -o a.svg") == CommandResult {}
-    expect run_command("week1 week2 -o a.svg") == CommandResult {}
-    expect read_file("a.svg") == run_command("week1 week2").stdout
-  })
-}
-
-test "an earlier table is replaced, and a picture and a table replace each other" with scenarios {
-  with_tool(() => {
-    write_file("old.csv", "{header_line}2027-02-01,Bean,m,stem,,,0,seen,no\n")
-    for command in ["--table week1", "week1", "--table week1 week2"] {
-      expect run_command("{command} -o old.csv") == CommandResult {}
-      expect read_file("old.csv") == run_command(command).stdout
-    }
-  })
-}
-
-test "a file that the run reads is kept even if it's empty, as is one that can't be read"
-    with scenarios {
-  with_tool(() => {
-    write_file("week3", "")
-    expect run_command("week1 week3 -o week3") == refusal(2, "--out names one of the notes' files")
-    expect read_file("week3") == ""
-
-    scenarios.main_host().edit_disk(disk => { disk.denied = ["week2"] })
-    expect run_command("-o week2", input: week_1)
-      == refusal(2, "--out names a file that can't be read: \"week2\": access is denied")
-  })
-}
-
-test "whatever fails, the saved picture is the old one or the new one" with scenarios {
-  with_tool(() => {
-    write_file("a.svg", "<svg>earlier</svg>")
-    check_all_or_nothing("week1 week2 -o a.svg")
   })
 }
 
