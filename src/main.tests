@@ -38,6 +38,27 @@ test "bad notes exit with 1, and a file that can't be read with 2" with scenario
   })
 }
 
+// The modules' own tests have each kind of mistake.
+test "a mistake is refused by its file and line, whichever step finds it" with scenarios {
+  with_tool(() => {
+    (lines, message) = each(
+      ("date 2027-03-01 changes", "n.txt:2: 2027-03-01 is already headed another way, at week1:3"),
+      (
+        "date 2027-02-01 changes\nmain 1: leaf L1",
+        "n.txt:2: 2027-02-01 is the earliest date of A, so it can't be `changes`",
+      ),
+      ("date 2027-03-08 changes\nshed: b1", "n.txt:3: b1 isn't known before 2027-03-08"),
+      (
+        "date 2027-03-08 changes\ncut: B1\ndate 2027-03-15 partial\nB1 1: leaf L1",
+        "n.txt:5: L1 can't be listed for 2027-03-15: it's on B1, which was cut on 2027-03-08, at n.txt:3",
+      ),
+    )
+
+    write_file("n.txt", "plant A\n{lines}\n")
+    expect run_command("week1 n.txt") == refusal(1, message)
+  })
+}
+
 test "a week that's added as UTF-16 is refused" with scenarios {
   with_tool(() => {
     first = "plant Pea\nleaves alternate\ndate 2027-03-01\nsoil: stem main\nmain 1: leaf Л1\n"
@@ -250,93 +271,6 @@ test "a loss line keeps an organ that earlier dates left off" with scenarios {
       """
 
     expect run_command("--table", input: input) == CommandResult { stdout }
-  })
-}
-
-test "a listing on a cut stem is refused" with scenarios {
-  with_tool(() => {
-    write_file(
-      "n.txt",
-      """
-        plant P
-        leaves alternate
-        date 2027-03-01
-        soil: stem main
-        main 1: stem S
-        date 2027-03-08 changes
-        cut: S
-        date 2027-03-15 partial
-        S 1: leaf L1
-
-        """,
-    )
-
-    expect run_command("n.txt") == refusal(
-      1,
-      "n.txt:9: L1 can't be listed for 2027-03-15: it's on S, which was cut on 2027-03-08, at n.txt:7",
-    )
-  })
-}
-
-test "a short earliest date is refused" with scenarios {
-  with_tool(() => {
-    write_file(
-      "n.txt",
-      """
-        plant P
-        leaves alternate
-        date 2027-03-08
-        soil: stem main
-        date 2027-03-01 changes
-        main 1: leaf L1
-
-        """,
-    )
-
-    expect run_command("n.txt")
-      == refusal(1, "n.txt:5: 2027-03-01 is the earliest date of P, so it can't be `changes`")
-  })
-}
-
-test "the loss of an unknown organ is refused" with scenarios {
-  with_tool(() => {
-    write_file(
-      "n.txt",
-      """
-        plant P
-        leaves alternate
-        date 2027-03-01
-        soil: stem main
-        main 1: leaf L1
-        date 2027-03-08 changes
-        shed: l1
-
-        """,
-    )
-
-    expect run_command("n.txt") == refusal(1, "n.txt:7: l1 isn't known before 2027-03-08")
-  })
-}
-
-test "a date that's headed in two ways is refused" with scenarios {
-  with_tool(() => {
-    write_file(
-      "n.txt",
-      """
-        plant P
-        leaves alternate
-        date 2027-03-01
-        soil: stem main
-        date 2027-03-08 changes
-        main 1: leaf L1
-        date 2027-03-08
-        main 2: leaf L2
-
-        """,
-    )
-
-    expect run_command("n.txt")
-      == refusal(1, "n.txt:7: 2027-03-08 is already headed another way, at n.txt:5")
   })
 }
 
