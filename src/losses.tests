@@ -1,5 +1,5 @@
-import random
-import ./census
+import server/scenarios { CommandResult, run_command }
+import ./command { with_tool }
 import ./helpers { between, plant_from }
 import ./model { Day, Model, date_count }
 import ./sheet
@@ -53,6 +53,91 @@ test "a loss line doesn't keep a stem on a plain date that leaves it off" {
 test "a main stem can be lost" {
   expect statuses("date 2027-03-08 partial\ncut: main\ndate 2027-03-15 changes")
     == ["cut cut cut cut", "cut cut cut cut"]
+}
+
+test "a stem called cut is cut, and a nearer line sheds part of it" with scenarios {
+  with_tool(() => {
+    input = """
+      plant P
+      leaves alternate
+      date 2027-03-01
+      soil: stem main
+      main 1: stem cut
+      cut 1: leaf a, stem T
+      T 1: bud b
+      date 2027-03-08 partial
+      cut: cut
+      shed: T
+      date 2027-03-15 changes
+
+      """
+
+    stdout = """
+      date,plant,organ,kind,stem,joint,order,state,new
+      2027-03-01,P,T,stem,cut,1,2,seen,no
+      2027-03-01,P,a,leaf,cut,1,,seen,no
+      2027-03-01,P,b,bud,T,1,,seen,no
+      2027-03-01,P,cut,stem,main,1,1,seen,no
+      2027-03-01,P,main,stem,,,0,seen,no
+      2027-03-08,P,T,stem,cut,1,2,shed,no
+      2027-03-08,P,a,leaf,cut,1,,cut,no
+      2027-03-08,P,b,bud,T,1,,shed,no
+      2027-03-08,P,cut,stem,main,1,1,cut,no
+      2027-03-08,P,main,stem,,,0,unobserved,no
+      2027-03-15,P,main,stem,,,0,seen,no
+
+      """
+
+    expect run_command("--table", input: input) == CommandResult { stdout }
+  })
+}
+
+test "a loss line keeps an organ that earlier dates left off" with scenarios {
+  with_tool(() => {
+    input = """
+      plant Pea "Alderman", 2
+      leaves paired
+      date 2027-03-01
+      soil: stem main
+      main 1: leaf L1, leaf L2
+      main 2: leaf L3
+      date 2027-03-08
+      soil: stem main
+      date 2027-03-15 changes
+      date 2027-03-22 changes
+      cut: L1
+      main 2: leaf L3
+      plant Bean
+      leaves alternate
+      date 2027-02-01
+      soil: stem m
+      date 2027-02-08
+
+      """
+
+    stdout = """
+      date,plant,organ,kind,stem,joint,order,state,new
+      2027-03-01,"Pea \"\"Alderman\"\", 2",L1,leaf,main,1,,seen,no
+      2027-03-01,"Pea \"\"Alderman\"\", 2",L2,leaf,main,1,,seen,no
+      2027-03-01,"Pea \"\"Alderman\"\", 2",L3,leaf,main,2,,seen,no
+      2027-03-01,"Pea \"\"Alderman\"\", 2",main,stem,,,0,seen,no
+      2027-03-08,"Pea \"\"Alderman\"\", 2",L1,leaf,main,1,,unobserved,no
+      2027-03-08,"Pea \"\"Alderman\"\", 2",L2,leaf,main,1,,shed,no
+      2027-03-08,"Pea \"\"Alderman\"\", 2",L3,leaf,main,2,,unobserved,no
+      2027-03-08,"Pea \"\"Alderman\"\", 2",main,stem,,,0,seen,no
+      2027-03-15,"Pea \"\"Alderman\"\", 2",L1,leaf,main,1,,unobserved,no
+      2027-03-15,"Pea \"\"Alderman\"\", 2",L3,leaf,main,2,,unobserved,no
+      2027-03-15,"Pea \"\"Alderman\"\", 2",main,stem,,,0,seen,no
+      2027-03-22,"Pea \"\"Alderman\"\", 2",L1,leaf,main,1,,cut,no
+      2027-03-22,"Pea \"\"Alderman\"\", 2",L3,leaf,main,2,,seen,no
+      2027-03-22,"Pea \"\"Alderman\"\", 2",main,stem,,,0,seen,no
+      2027-02-01,Bean,m,stem,,,0,seen,no
+      2027-02-08,Bean,m,stem,,,0,shed,no
+
+      """
+
+    expect run_command("--table", input: input) == CommandResult { stdout }
+  })
 }
 
 test "an organ can't be lost before it's known" {
@@ -140,55 +225,14 @@ test "any one more loss line is accepted, needs a `soil:` line, or is named in t
   }
 }
 
-// Returns notes that overlook nothing of this plant. With a seed, most later dates are written as
-// changes, and some of those also say what they needn't.
-fn complete_notes(made_up: Model, seed: u32?, dates: Size = date_count) -> Text {
-  var rng = random.new(seed else 0), notes = "plant A\nleaves {made_up.leaves}\n"
-  for date in 0..dates {
-    is_full = date == 0 or seed is none or rng.below(5) == 0
-    notes.add("date 2027-03-0{date + 1}{if is_full { "" } else { " changes" }}\n")
-    for at, organ in made_up.organs {
-      is_wordy = rng.below(4) == 0
-      kind = made_up.kind(at, date) else continue
-      if made_up.is_standing(at, date) {
-        if is_full or is_wordy or needs_listing(made_up, at, date) {
-          notes.add(made_up.listing(at, kind))
-        }
-      } else if not is_full and made_up.is_standing(at, date - 1) {
-        is_alone = organ.parent.map(parent => made_up.is_standing(parent, date)) else true
-        if is_alone or is_wordy { notes.add("shed: o{at}\n") }
-      }
-    }
-  }
-
-  notes
-}
-
-// A bud that has begun to bear something is known to be a stem.
-fn needs_listing(made_up: Model, at: Size, date: Int) -> Bool {
-  before = made_up.kind(at, date - 1) else return true
-  made_up.kind(at, date) != before and not made_up.bears(at, date)
-}
-
-test "with nothing overlooked, lists of changes give the same picture and table as full ones" (
-  seed: u32,
-  organ_count: OrganCount,
-) {
-  made_up = model.make_up(seed, organ_count)
-  full = plant_from(complete_notes(made_up, none))
-  short = plant_from(complete_notes(made_up, seed))
-  expect census.write([short]) == census.write([full])
-  expect sheet.draw([short]) == sheet.draw([full])
-}
-
 test "with nothing overlooked, stopping at a date is like notes that end there" (
   seed: u32,
   organ_count: OrganCount,
   last: Day,
 ) {
   made_up = model.make_up(seed, organ_count)
-  full = between(1, last, plant_from(complete_notes(made_up, none)))
-  short = between(1, last, plant_from(complete_notes(made_up, seed)))
+  full = between(1, last, plant_from(made_up.complete_notes(none)))
+  short = between(1, last, plant_from(made_up.complete_notes(seed)))
   expect sheet.draw([short]) == sheet.draw([full])
-  expect sheet.draw([full]) == sheet.draw([plant_from(complete_notes(made_up, none, last))])
+  expect sheet.draw([full]) == sheet.draw([plant_from(made_up.complete_notes(none, last))])
 }

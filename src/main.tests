@@ -101,179 +101,6 @@ test "--table prints CSV in place of the picture" with scenarios {
   })
 }
 
-test "a list of changes keeps what it leaves off, and a shed line takes a leaf" with scenarios {
-  with_tool(() => {
-    input = """
-      plant P
-      leaves alternate
-      date 2027-03-01
-      soil: stem main
-      main 1: leaf L1, bud A
-      main 2: leaf L2
-      date 2027-03-08 changes
-      A 1: leaf L10
-      shed: L1
-      date 2027-03-15 changes
-
-      """
-
-    stdout = """
-      date,plant,organ,kind,stem,joint,order,state,new
-      2027-03-01,P,A,bud,main,1,,seen,no
-      2027-03-01,P,L1,leaf,main,1,,seen,no
-      2027-03-01,P,L2,leaf,main,2,,seen,no
-      2027-03-01,P,main,stem,,,0,seen,no
-      2027-03-08,P,A,stem,main,1,1,seen,yes
-      2027-03-08,P,L1,leaf,main,1,,shed,no
-      2027-03-08,P,L10,leaf,A,1,,seen,yes
-      2027-03-08,P,L2,leaf,main,2,,seen,no
-      2027-03-08,P,main,stem,,,0,seen,no
-      2027-03-15,P,A,stem,main,1,1,seen,no
-      2027-03-15,P,L10,leaf,A,1,,seen,no
-      2027-03-15,P,L2,leaf,main,2,,seen,no
-      2027-03-15,P,main,stem,,,0,seen,no
-
-      """
-
-    expect run_command("--table", input: input) == CommandResult { stdout }
-  })
-}
-
-test "short dates go by the calendar, across files" with scenarios {
-  with_tool(() => {
-    write_file(
-      "late.txt",
-      """
-        plant P
-        date 2027-03-15
-        soil: stem main
-        main 2: flower F
-        date 2027-03-08 changes
-
-        """,
-    )
-
-    write_file(
-      "early.txt",
-      """
-        plant P
-        leaves alternate
-        date 2027-03-01
-        soil: stem main
-        main 1: leaf L1
-        main 2: bud F
-        date 2027-03-04 partial
-        main 2: flower F
-
-        """,
-    )
-
-    stdout = """
-      date,plant,organ,kind,stem,joint,order,state,new
-      2027-03-01,P,F,bud,main,2,,seen,no
-      2027-03-01,P,L1,leaf,main,1,,seen,no
-      2027-03-01,P,main,stem,,,0,seen,no
-      2027-03-04,P,F,flower,main,2,,seen,yes
-      2027-03-04,P,L1,leaf,main,1,,unobserved,no
-      2027-03-04,P,main,stem,,,0,unobserved,no
-      2027-03-08,P,F,flower,main,2,,seen,no
-      2027-03-08,P,L1,leaf,main,1,,seen,no
-      2027-03-08,P,main,stem,,,0,seen,no
-      2027-03-15,P,F,flower,main,2,,seen,no
-      2027-03-15,P,L1,leaf,main,1,,shed,no
-      2027-03-15,P,main,stem,,,0,seen,no
-
-      """
-
-    expect run_command("--table late.txt early.txt") == CommandResult { stdout }
-  })
-}
-
-test "a stem called cut is cut, and a nearer line sheds part of it" with scenarios {
-  with_tool(() => {
-    input = """
-      plant P
-      leaves alternate
-      date 2027-03-01
-      soil: stem main
-      main 1: stem cut
-      cut 1: leaf a, stem T
-      T 1: bud b
-      date 2027-03-08 partial
-      cut: cut
-      shed: T
-      date 2027-03-15 changes
-
-      """
-
-    stdout = """
-      date,plant,organ,kind,stem,joint,order,state,new
-      2027-03-01,P,T,stem,cut,1,2,seen,no
-      2027-03-01,P,a,leaf,cut,1,,seen,no
-      2027-03-01,P,b,bud,T,1,,seen,no
-      2027-03-01,P,cut,stem,main,1,1,seen,no
-      2027-03-01,P,main,stem,,,0,seen,no
-      2027-03-08,P,T,stem,cut,1,2,shed,no
-      2027-03-08,P,a,leaf,cut,1,,cut,no
-      2027-03-08,P,b,bud,T,1,,shed,no
-      2027-03-08,P,cut,stem,main,1,1,cut,no
-      2027-03-08,P,main,stem,,,0,unobserved,no
-      2027-03-15,P,main,stem,,,0,seen,no
-
-      """
-
-    expect run_command("--table", input: input) == CommandResult { stdout }
-  })
-}
-
-test "a loss line keeps an organ that earlier dates left off" with scenarios {
-  with_tool(() => {
-    input = """
-      plant Pea "Alderman", 2
-      leaves paired
-      date 2027-03-01
-      soil: stem main
-      main 1: leaf L1, leaf L2
-      main 2: leaf L3
-      date 2027-03-08
-      soil: stem main
-      date 2027-03-15 changes
-      date 2027-03-22 changes
-      cut: L1
-      main 2: leaf L3
-      plant Bean
-      leaves alternate
-      date 2027-02-01
-      soil: stem m
-      date 2027-02-08
-
-      """
-
-    stdout = """
-      date,plant,organ,kind,stem,joint,order,state,new
-      2027-03-01,"Pea \"\"Alderman\"\", 2",L1,leaf,main,1,,seen,no
-      2027-03-01,"Pea \"\"Alderman\"\", 2",L2,leaf,main,1,,seen,no
-      2027-03-01,"Pea \"\"Alderman\"\", 2",L3,leaf,main,2,,seen,no
-      2027-03-01,"Pea \"\"Alderman\"\", 2",main,stem,,,0,seen,no
-      2027-03-08,"Pea \"\"Alderman\"\", 2",L1,leaf,main,1,,unobserved,no
-      2027-03-08,"Pea \"\"Alderman\"\", 2",L2,leaf,main,1,,shed,no
-      2027-03-08,"Pea \"\"Alderman\"\", 2",L3,leaf,main,2,,unobserved,no
-      2027-03-08,"Pea \"\"Alderman\"\", 2",main,stem,,,0,seen,no
-      2027-03-15,"Pea \"\"Alderman\"\", 2",L1,leaf,main,1,,unobserved,no
-      2027-03-15,"Pea \"\"Alderman\"\", 2",L3,leaf,main,2,,unobserved,no
-      2027-03-15,"Pea \"\"Alderman\"\", 2",main,stem,,,0,seen,no
-      2027-03-22,"Pea \"\"Alderman\"\", 2",L1,leaf,main,1,,cut,no
-      2027-03-22,"Pea \"\"Alderman\"\", 2",L3,leaf,main,2,,seen,no
-      2027-03-22,"Pea \"\"Alderman\"\", 2",main,stem,,,0,seen,no
-      2027-02-01,Bean,m,stem,,,0,seen,no
-      2027-02-08,Bean,m,stem,,,0,shed,no
-
-      """
-
-    expect run_command("--table", input: input) == CommandResult { stdout }
-  })
-}
-
 // What follows begins on line 7.
 const two_leaves = """
   plant Pea
