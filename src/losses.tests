@@ -1,8 +1,9 @@
 import server/scenarios { CommandResult, run_command }
 import ./command { with_tool }
 import ./helpers { between, plant_from }
-import ./model { Day, Model, date_count }
+import ./model { Day, date_count }
 import ./sheet
+import ./soil_lines { expect_soil_lines_checked }
 
 // What follows begins on line 8.
 const first_week = """
@@ -177,31 +178,6 @@ test "a stem that's known from what's on it can't be first listed as it's lost" 
 }
 
 type OrganCount = Int where 1 <= it <= 12
-
-// Expects the notes to be refused at the date that needs a `soil:` line, or else accepted.
-fn expect_soil_lines_checked(made_up: Model, notes: Str) {
-  _ = plant_from(notes) catch e {
-    expect e.message.contains("has no `soil:` line")
-    expect made_up.date_needing_soil().map(date => made_up.heading(date))
-      == notes.lines()[e.source.line - 1]
-    return
-  }
-
-  expect made_up.date_needing_soil() is none
-}
-
-test "notes are refused at each date that needs a `soil:` line, until none does" (
-  seed: u32,
-  organ_count: OrganCount,
-  is_short: Bool,
-) {
-  var made_up = model.draft(seed, organ_count, is_short)
-  loop {
-    expect_soil_lines_checked(made_up, made_up.notes(seed))
-    date = made_up.date_needing_soil() else break
-    made_up.organs[0].listed[date] = true
-  }
-}
 
 test "any one more loss line is accepted, needs a `soil:` line, or is named in the refusal" (
   seed: u32,
