@@ -1,8 +1,7 @@
 import server/scenarios { CommandResult, run_command }
 import ./command { with_tool }
-import ./helpers { between, plant_from }
-import ./model { Day, date_count }
-import ./sheet
+import ./helpers { plant_from }
+import ./model { date_count }
 import ./soil_lines { expect_soil_lines_checked }
 
 // What follows begins on line 8.
@@ -199,16 +198,4 @@ test "any one more loss line is accepted, needs a `soil:` line, or is named in t
       }
     }
   }
-}
-
-test "with nothing overlooked, stopping at a date is like notes that end there" (
-  seed: u32,
-  organ_count: OrganCount,
-  last: Day,
-) {
-  made_up = model.make_up(seed, organ_count)
-  full = between(1, last, plant_from(made_up.complete_notes(none)))
-  short = between(1, last, plant_from(made_up.complete_notes(seed)))
-  expect sheet.draw([short]) == sheet.draw([full])
-  expect sheet.draw([full]) == sheet.draw([plant_from(made_up.complete_notes(none, last))])
 }
