@@ -51,6 +51,10 @@ test "a mistake is refused by its file and line, whichever step finds it" with s
         "date 2027-03-08 changes\ncut: B1\ndate 2027-03-15 partial\nB1 1: leaf L1",
         "n.txt:5: L1 can't be listed for 2027-03-15: it's on B1, which was cut on 2027-03-08, at n.txt:3",
       ),
+      (
+        "date 2027-03-01\nT 1: stem S\nS 1: stem T",
+        "n.txt:3: S doesn't lead back to the soil, as the stems below it form a loop",
+      ),
     )
 
     write_file("n.txt", "plant A\n{lines}\n")
@@ -100,10 +104,79 @@ test "--table prints CSV in place of the picture" with scenarios {
   })
 }
 
+test "a name is the same however it was typed, unless its capitals differ" with scenarios {
+  with_tool(() => {
+    input = "plant Pea\nleaves alternate\ndate 2027-03-01\nsoil: stem main\n"
+      + "main 1: leaf é1\nmain 2: leaf L2\n"
+      + "plant  Pea\r\ndate 2027-03-08\r\nsoil:\tstem\u{a0}main\r\n"
+      + "main 1: leaf e\u{301}\u{200b}1\r\nmain 2: leaf l2\r\n"
+
+    stdout = """
+      date,plant,organ,kind,stem,joint,order,state,new
+      2027-03-01,Pea,L2,leaf,main,2,,seen,no
+      2027-03-01,Pea,main,stem,,,0,seen,no
+      2027-03-01,Pea,é1,leaf,main,1,,seen,no
+      2027-03-08,Pea,L2,leaf,main,2,,shed,no
+      2027-03-08,Pea,l2,leaf,main,2,,seen,yes
+      2027-03-08,Pea,main,stem,,,0,seen,no
+      2027-03-08,Pea,é1,leaf,main,1,,seen,no
+
+      """
+
+    expect run_command("--table", input: input) == CommandResult { stdout }
+  })
+}
+
+test "stems that are first known from what grows on them are new just once" with scenarios {
+  with_tool(() => {
+    input = """
+      plant Pea
+      leaves alternate
+      date 2027-03-01
+      soil: stem main
+      main 1: bud A
+      date 2027-03-08
+      soil: stem main
+      B 2: stem C
+      date 2027-03-15
+      soil: stem main
+      main 1: stem A
+      A 1: stem B
+      B 2: stem C
+
+      """
+
+    stdout = """
+      date,plant,organ,kind,stem,joint,order,state,new
+      2027-03-01,Pea,A,bud,main,1,,seen,no
+      2027-03-01,Pea,main,stem,,,0,seen,no
+      2027-03-08,Pea,A,stem,main,1,1,unobserved,yes
+      2027-03-08,Pea,B,stem,A,1,2,unobserved,yes
+      2027-03-08,Pea,C,stem,B,2,3,seen,yes
+      2027-03-08,Pea,main,stem,,,0,seen,no
+      2027-03-15,Pea,A,stem,main,1,1,seen,no
+      2027-03-15,Pea,B,stem,A,1,2,seen,no
+      2027-03-15,Pea,C,stem,B,2,3,seen,no
+      2027-03-15,Pea,main,stem,,,0,seen,no
+
+      """
+
+    expect run_command("--table", input: input) == CommandResult { stdout }
+  })
+}
+
+const pea_notes: [u8] = embed "../examples/pea.txt"
+const pea_picture: [u8] = embed "../examples/pea.svg"
+
+test "the pea's picture is the one in examples/, byte for byte" with scenarios {
+  with_tool(() => {
+    expect run_command("", input: pea_notes) == CommandResult { stdout: pea_picture.utf8_lossy() }
+  })
+}
+
 const greenhouse: [u8] = embed "../examples/greenhouse.txt"
 
-// Any change to the picture or the table changes its digest. Look at the new one before you accept
-// it.
+// Any change to the output changes its digest, so look at the new output before you update one.
 test "the greenhouse's picture and table are exact, with no range or one that takes in every date"
     with scenarios {
   with_tool(() => {

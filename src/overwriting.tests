@@ -124,6 +124,15 @@ test "a file that can't be read is kept" with scenarios {
   })
 }
 
+test "a refused --out comes ahead of a mistake in the notes" with scenarios {
+  with_tool(() => {
+    write_file("bad.txt", "date 2027-03-01\n")
+    write_file("empty.txt", "")
+    expect run_command("bad.txt empty.txt -o empty.txt")
+      == refusal(2, "--out names one of the notes' files")
+  })
+}
+
 test "bad notes leave an earlier picture alone" with scenarios {
   with_tool(() => {
     write_file("a.svg", "<svg>earlier</svg>")

@@ -108,6 +108,42 @@ test "a range may be one short date" with scenarios {
   })
 }
 
+test "the last --from counts, and a later cut doesn't change what was shed" with scenarios {
+  with_tool(() => {
+    input = """
+      plant Pea
+      leaves alternate
+      date 2027-03-01
+      soil: stem main
+      main 1: stem S
+      S 1: leaf L1
+      S 2: leaf L2
+      date 2027-03-08
+      soil: stem main
+      main 1: stem S
+      S 2: leaf L2
+      date 2027-03-15 changes
+      cut: S
+
+      """
+
+    stdout = """
+      date,plant,organ,kind,stem,joint,order,state,new
+      2027-03-08,Pea,L1,leaf,S,1,,shed,no
+      2027-03-08,Pea,L2,leaf,S,2,,seen,no
+      2027-03-08,Pea,S,stem,main,1,1,seen,no
+      2027-03-08,Pea,main,stem,,,0,seen,no
+      2027-03-15,Pea,L2,leaf,S,2,,cut,no
+      2027-03-15,Pea,S,stem,main,1,1,cut,no
+      2027-03-15,Pea,main,stem,,,0,seen,no
+
+      """
+
+    expect run_command("--table --from 2027-03-15 --from 2027-03-08", input: input)
+      == CommandResult { stdout }
+  })
+}
+
 test "a wrong or empty range is refused, and nothing is printed or saved" with scenarios {
   with_tool(() => {
     no_date = "expected a date in the calendar, such as 2027-03-01, after"

@@ -39,6 +39,15 @@ test "a seed that hasn't come up has no rows in the table" with scenarios {
   })
 }
 
+test "a range that only has a seed's date gives a table with no rows" with scenarios {
+  with_tool(() => {
+    sprouted = "plant Pea\nleaves alternate\ndate 2027-03-01\nsoil: stem main\n"
+    seed = "plant B\nleaves paired\ndate 2027-03-01\ndate 2027-03-04 partial\n"
+    expect run_command("--table --from 2027-03-04", input: "{sprouted}{seed}")
+      == CommandResult { stdout: header_line }
+  })
+}
+
 type FewVisits = List<notes.Visit> where it.size <= 3
 
 test "on any dates and in any range, a seed is shown as a late plant is before it comes up" (

@@ -50,6 +50,14 @@ test "the earliest date that needs a `soil:` line is refused where it's first he
   })
 }
 
+test "a plant's other mistakes come ahead of a missing `soil:` line" with scenarios {
+  with_tool(() => {
+    later = "date 2027-03-08\nmain 3: leaf L3\ndate 2027-03-15 partial\nmain 4: leaf L1\n"
+    write_file("n.txt", "{two_leaves}{later}")
+    expect run_command("n.txt") == refusal(1, "n.txt:10: L1 can't move: it's on main 1 at n.txt:5")
+  })
+}
+
 test "plain dates with no `soil:` line are accepted if they shed nothing unasked" with scenarios {
   with_tool(() => {
     later = """
