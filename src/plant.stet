@@ -1,4 +1,6 @@
 // One plant's whole history: every organ that it ever had, and what each date's list says of it.
+part proofs/plant
+
 import time { Date }
 import ./endings { Ending, fit_the_lists, have_causes, none_linger }
 import ./notes { Arrangement, Joint, Kind, Loss, Visit }
@@ -282,20 +284,6 @@ pub fn Plant.is_newly_lost(self, organ: Size, stage: Size) -> Bool {
   stage == @endings[organ].stage
 }
 
-// No organ vanishes without fading first, and none fades twice.
-pub proof fn fades_once(plant: Plant, organ: Size, stage: Size) {
-  require organ < plant.organs.size, stage < plant.dates.size
-
-  claim (plant.status(organ, stage) is :shed | :cut)
-    == any at in 0..stage + 1 { plant.is_newly_lost(organ, at) }
-  claim every at in 0..stage {
-    not (plant.is_newly_lost(organ, at) and plant.is_newly_lost(organ, stage))
-  }
-
-  end = plant.endings[organ].stage
-  prove if end <= stage { plant.is_newly_lost(organ, end) }
-}
-
 // Returns how the nearest of this date's loss lines takes the organ, by its own name or a stem's.
 spec fn taken(plant: Plant, organ: Size, stage: Size) -> Loss? {
   decreases organ
@@ -331,74 +319,6 @@ pub fn Plant.first_left_off(self, stage: Size) -> Size? {
   }
 
   none
-}
-
-// What a loss line takes never stands again.
-pub proof fn losses_last(plant: Plant, organ: Size, stage: Size, later: Size) {
-  require organ < plant.organs.size, stage <= later < plant.dates.size
-  decreases organ
-
-  claim if taken(plant, organ, stage) is not none { plant.status(organ, later) is :shed | :cut }
-
-  if plant.organs[organ].base is some(base) { losses_last(plant, base.stem, stage, later) }
-}
-
-// An organ is lost as the nearest loss line says. With no such line it's shed, and never on a short
-// date.
-pub proof fn losses_are_as_noted(plant: Plant, organ: Size, stage: Size) {
-  require organ < plant.organs.size, stage < plant.dates.size
-  decreases organ
-
-  claim if plant.is_newly_lost(organ, stage) {
-    (plant.status(organ, stage) is :cut) == (taken(plant, organ, stage) == :cut)
-      and (plant.visits[stage] is :full or taken(plant, organ, stage) is not none)
-  }
-
-  if plant.organs[organ].base is some(base) {
-    losses_last(plant, base.stem, stage, stage)
-    losses_are_as_noted(plant, base.stem, stage)
-  }
-}
-
-// With only plain dates and no loss lines, an organ is shed exactly when it was known to be there
-// on an earlier date, and isn't on this one or any later.
-pub proof fn plain_lists_decide_alone(plant: Plant, organ: Size, stage: Size) {
-  require organ < plant.organs.size, stage < plant.dates.size
-  require every visit in plant.visits { visit is :full }
-  require every line in plant.loss_lines { line is none }
-  decreases plant.organs.size - organ
-
-  spec own = plant.organs[organ].timeline
-  claim (plant.status(organ, stage) is :shed | :cut)
-    == (own.is_known_in(0, stage) and not own.is_known_in(stage, plant.dates.size))
-
-  prove every child in organ + 1..plant.organs.size {
-    if plant.endings[child].stage > stage {
-      plant.organs[child].timeline.is_known_in(stage, plant.dates.size)
-    }
-  } by {
-    plain_lists_decide_alone(plant, child, stage)
-  }
-}
-
-// Nothing that's still there hangs from a stem that's marked shed or cut, or that's still to come.
-pub proof fn nothing_floats(plant: Plant, organ: Size, stage: Size) {
-  require organ < plant.organs.size, stage < plant.dates.size
-
-  claim if plant.organs[organ].base is some(base)
-      and plant.status(organ, stage) is :seen | :unobserved {
-    plant.status(base.stem, stage) is :seen | :unobserved
-  }
-}
-
-// No organ is drawn growing from a leaf, a bud or a flower.
-pub proof fn organs_grow_from_stems(plant: Plant, organ: Size, stage: Size) {
-  require organ < plant.organs.size, stage < plant.dates.size
-
-  claim if plant.organs[organ].base is some(base)
-      and plant.organs[organ].timeline.is_known_in(0, stage + 1) {
-    plant.organs[base.stem].timeline.kind(stage) == :stem
-  }
 }
 
 fn Plant.is_standing_stem(self, organ: Size, stage: Size) -> Bool {
