@@ -6,6 +6,7 @@ import ./endings { Clash }
 import ./losses { Losses }
 import ./notes { Heading, Joint, Kind, Mistake, Record, Sighting, Site, Visit }
 import ./plant { Base, NotAStem, Organ, Plant, is_in_order }
+import ./refusals
 import ./timeline { Evidence, Timeline }
 
 // Each organ's sightings by its name, earliest first. The organs are in order of first sighting.
@@ -111,10 +112,7 @@ pub fn combine(record: Record) -> Plant {
     }
   }
 
-  arrangement = record.arrangement else fail Mistake {
-    source: record.source,
-    message: "{record.name} needs `leaves alternate` or `leaves paired`",
-  }
+  arrangement = record.arrangement else fail refusals.no_arrangement(record)
 
   dates = record.headings.keys().sorted()
   visits = visits_on(dates, record)
@@ -152,12 +150,12 @@ fn check_soil_lines(combined: Plant, record: Record) {
   for stage, date in combined.dates {
     if not doubtful.has(date) { continue }
     left_off = combined.first_left_off(stage) else continue
-    fail Mistake {
-      source: heading_of(date, record).source,
-      message: "{date} has no `soil:` line, and would shed {combined.organs[left_off].name}: "
-        + "write `changes` or `partial` after the date, "
-        + "or add `soil: stem {combined.organs[0].name}` to a full list",
-    }
+    fail refusals.no_soil_line(
+      heading_of(date, record),
+      date,
+      combined.organs[left_off].name,
+      combined.organs[0].name,
+    )
   }
 }
 
@@ -182,10 +180,7 @@ fn visits_on(dates: [Date], record: Record) -> List<Visit> {
 
   headings = dates.map(date => heading_of(date, record))
   if headings.first() is some(first) and first.visit is not :full {
-    fail Mistake {
-      source: first.source,
-      message: "{dates[0]} is the earliest date of {record.name}, so it can't be `{first.visit.name}`",
-    }
+    fail refusals.short_first_date(first, dates[0], record.name)
   }
 
   headings.map(heading => heading.visit)
@@ -211,7 +206,7 @@ fn by_organ(all: [Sighting], lost: Losses) -> Sightings {
       // Regrowth that's given a lost organ's name may not match it, but the loss is the real
       // trouble.
       if lost.get(sighting.name) is some(line) and last.date < line.date <= sighting.date {
-        fail losses.listed_after(sighting, line)
+        fail refusals.listed_after_loss(sighting, line)
       }
 
       check_follows(last, sighting)
@@ -223,10 +218,6 @@ fn by_organ(all: [Sighting], lost: Losses) -> Sightings {
   sightings
 }
 
-fn mistake(sighting: Sighting, complaint: Str) -> Mistake {
-  Mistake { source: sighting.source, message: "{sighting.name} {complaint}" }
-}
-
 table can_become(from: Kind, to: Kind) -> Bool {
   :bud    | :bud or :stem or :flower => true
   :stem   | :stem                    => true
@@ -236,24 +227,11 @@ table can_become(from: Kind, to: Kind) -> Bool {
 }
 
 fn check_follows(last: Sighting, next: Sighting) {
-  if last.date == next.date {
-    fail mistake(next, "is already listed for {next.date}, at {last.source}")
-  }
+  if last.date == next.date { fail refusals.listed_twice(next, last) }
 
-  if last.site != next.site {
-    fail mistake(next, "can't move: it's {describe(last.site)} at {last.source}")
-  }
+  if last.site != next.site { fail refusals.moved(next, last) }
 
-  if not can_become(last.kind, next.kind) {
-    fail mistake(next, "can't become a {next.kind.name}: it's a {last.kind.name} at {last.source}")
-  }
-}
-
-fn describe(site: Site) -> Text {
-  match site {
-    :soil => "in the soil"
-    :joint(stem, number) => "on {stem} {number}"
-  }
+  if not can_become(last.kind, next.kind) { fail refusals.changed_kind(next, last) }
 }
 
 fn find_main_stem(record: Record, sightings: Sightings) -> Text {
@@ -272,21 +250,14 @@ fn find_main_stem(record: Record, sightings: Sightings) -> Text {
     }
 
     if seen[0].site is not :soil { continue }
-    if main is some(other) {
-      fail mistake(seen[0], "can't be in the soil as well as {other}")
-    }
+    if main is some(other) { fail refusals.second_main_stem(seen[0], other) }
 
-    if seen[0].kind is not :stem {
-      fail mistake(seen[0], "is in the soil, so it has to be a stem")
-    }
+    if seen[0].kind is not :stem { fail refusals.wrong_kind_in_soil(seen[0]) }
 
     main = name
   }
 
-  main else fail Mistake {
-    source: record.source,
-    message: "{record.name} needs a main stem, such as `soil: stem main`",
-  }
+  main else fail refusals.no_main_stem(record)
 }
 
 // The organs that each stem bears, and their joints, by the stem's name.
@@ -319,7 +290,7 @@ fn by_stem(sightings: Sightings) -> Borne {
     }
 
     :joint(stem, joint) = seen[0].site else continue
-    if not sightings.has(stem) { fail mistake(seen[0], "is on {stem}, which is never listed") }
+    if not sightings.has(stem) { fail refusals.on_unlisted_stem(seen[0], stem) }
     borne.get_or_insert(stem, []).push((name, joint))
   }
 
@@ -371,7 +342,7 @@ fn connect(main: Str, sightings: Sightings, dates: [Date]) -> List<Organ> {
 
   for _, seen in sightings {
     if seen[0].site is :joint(parent, _) and waiting.has(parent) {
-      fail mistake(seen[0], "doesn't lead back to the soil, as the stems below it form a loop")
+      fail refusals.on_loop_of_stems(seen[0])
     }
   }
 
@@ -403,8 +374,5 @@ fn organ(name: Str, base: Base?, sightings: Sightings, dates: [Date]) -> Organ {
 fn bearer_mistake(fault: NotAStem, sightings: Sightings) -> Mistake {
   sighting = sightings_of(fault.bearer, sightings).first_where(seen => seen.date == fault.date)
     else panic("what's listed was sighted")
-  mistake(
-    sighting,
-    "is a {fault.kind.name} here, but {fault.child} grows from it on {fault.child_date}",
-  )
+  refusals.not_a_stem(sighting, fault)
 }

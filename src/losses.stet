@@ -1,8 +1,9 @@
 // Matches a plant's loss lines with its organs, and finds the line at fault when they clash.
 import time { Date }
 import ./endings { Clash, Ending }
-import ./notes { LossLine, Mistake, Record, Sighting }
+import ./notes { LossLine, Mistake, Record }
 import ./plant { Organ }
+import ./refusals
 
 pub type Losses = Map<Text, LossLine>
 
@@ -17,9 +18,7 @@ pub fn by_name(all: [LossLine]) -> Losses {
 
   var losses = Losses()
   for line in all.sorted_by(each => each.date) {
-    if losses.get(line.name) is some(earlier) {
-      fail mistake(line, "was already {describe(earlier)}")
-    }
+    if losses.get(line.name) is some(earlier) { fail refusals.lost_twice(line, earlier) }
 
     losses[line.name] = line
   }
@@ -74,7 +73,7 @@ pub fn by_organ(losses: Losses, organs: [Organ], dates: [Date]) -> List<Ending?>
 
   names = Set.of(organs.map(organ => organ.name))
   for name, line in losses {
-    if not names.has(name) { fail mistake(line, "isn't known before {line.date}") }
+    if not names.has(name) { fail refusals.lost_but_never_listed(line) }
   }
 
   organs.map(organ => losses.get(organ.name).map(line => Ending {
@@ -89,32 +88,19 @@ pub fn explain(clash: Clash, losses: Losses, record: Record) -> Mistake {
       line = losses.get(name) else panic("a clash is with a loss line")
       first = record.sightings.filter(seen => seen.name == name).min_by(seen => seen.date)
         else panic("every organ was sighted")
-      mistake(line, "isn't known before {line.date}, as it's first listed at {first.source}")
+      refusals.lost_before_known(line, first)
     }
     :outlived(name, branch) => {
       line = losses.get(name) else panic("a clash is with a loss line")
       listings = record.sightings.filter(seen => branch.has(seen.name) and seen.date >= line.date)
-      if listings.min_by(seen => seen.date) is some(seen) { return listed_after(seen, line) }
+      if listings.min_by(seen => seen.date) is some(seen) {
+        return refusals.listed_after_loss(seen, line)
+      }
 
       later = losses.values()
           .first_where(other => branch.has(other.name) and other.date > line.date)
         else panic("a list or a loss line outlived it")
-      mistake(later, "went with {name}, which was {describe(line)}")
+      refusals.lost_after_its_stem(later, line)
     }
   }
-}
-
-// The line names the sighting's organ, or a stem that it's on.
-pub fn listed_after(sighting: Sighting, line: LossLine) -> Mistake {
-  subject = if sighting.name == line.name { "it" } else { "it's on {line.name}, which" }
-  Mistake {
-    source: sighting.source,
-    message: "{sighting.name} can't be listed for {sighting.date}: {subject} was {describe(line)}",
-  }
-}
-
-fn describe(line: LossLine) -> Text { "{line.loss.name} on {line.date}, at {line.source}" }
-
-fn mistake(line: LossLine, complaint: Str) -> Mistake {
-  Mistake { source: line.source, message: "{line.name} {complaint}" }
 }
