@@ -4,9 +4,10 @@ part proofs/history
 import time { Date }
 import ./endings { Clash }
 import ./losses { Losses }
-import ./notes { Heading, Joint, Kind, Mistake, Record, Sighting, Site, Visit }
+import ./notes { Joint, Kind, Mistake, Record, Sighting, Site, Visit }
 import ./plant { Base, NotAStem, Organ, Plant, is_in_order }
 import ./refusals
+import ./soil_lines { lacks_soil_line, loses_only_by_lines }
 import ./timeline { Evidence, Timeline }
 
 // Each organ's sightings by its name, earliest first. The organs are in order of first sighting.
@@ -72,13 +73,6 @@ spec fn all_agree(all: [Sighting]) -> Bool {
   }
 }
 
-// Something is written under this date, but not its `soil:` line.
-spec fn lacks_soil_line(record: Record, date: Date) -> Bool {
-  (record.sightings.any(seen => seen.date == date)
-      or record.loss_lines.any(line => line.date == date))
-    and not record.sightings.any(seen => seen.date == date and seen.site is :soil)
-}
-
 pub fn combine(record: Record) -> Plant {
   claim if not all_agree(record.sightings) { fails }
   claim if succeeds {
@@ -108,7 +102,7 @@ pub fn combine(record: Record) -> Plant {
   // A list that leaves out even the main stem is no evidence that anything else is gone.
   claim if succeeds {
     every stage, date in result.dates {
-      if lacks_soil_line(record, date) { result.loses_only_by_lines(stage) }
+      if lacks_soil_line(record, date) { loses_only_by_lines(result, stage) }
     }
   }
 
@@ -134,41 +128,9 @@ pub fn combine(record: Record) -> Plant {
     }
   }
 
-  check_soil_lines(combined, record)
+  soil_lines.check(combined, record)
   proof sightings_are_shown(record.sightings, sightings, combined)
   combined
-}
-
-// A date with no `soil:` line may be a short one whose word was forgotten, so it isn't trusted to
-// shed what it leaves off. An empty date is, as that's how to say that the plant is gone.
-fn check_soil_lines(combined: Plant, record: Record) {
-  claim succeeds == every stage, date in combined.dates {
-    if lacks_soil_line(record, date) { combined.loses_only_by_lines(stage) }
-  }
-
-  doubtful = dates_lacking_soil_line(record)
-  for stage, date in combined.dates {
-    if not doubtful.has(date) { continue }
-    left_off = combined.first_left_off(stage) else continue
-    fail refusals.no_soil_line(
-      heading_of(date, record),
-      date,
-      combined.organs[left_off].name,
-      combined.organs[0].name,
-    )
-  }
-}
-
-fn dates_lacking_soil_line(record: Record) -> Set<Date> {
-  claim every date: Date { result.has(date) == lacks_soil_line(record, date) }
-
-  written = record.sightings.map(seen => seen.date) + record.loss_lines.map(line => line.date)
-  in_soil = record.sightings.filter(seen => seen.site is :soil).map(seen => seen.date)
-  Set.of(written).difference(Set.of(in_soil))
-}
-
-fn heading_of(date: Date, record: Record) -> Heading {
-  record.headings.get(date) else panic("a date has a heading")
 }
 
 fn visits_on(dates: [Date], record: Record) -> List<Visit> {
@@ -178,7 +140,7 @@ fn visits_on(dates: [Date], record: Record) -> List<Visit> {
       and every stage, date in dates { record.headings.get(date)?.visit == result[stage] }
   }
 
-  headings = dates.map(date => heading_of(date, record))
+  headings = dates.map(date => record.heading_of(date))
   if headings.first() is some(first) and first.visit is not :full {
     fail refusals.short_first_date(first, dates[0], record.name)
   }

@@ -47,6 +47,10 @@ pub type Record {
   claim every sighting in @sightings { @headings.has(sighting.date) }
   claim every line in @loss_lines { @headings.has(line.date) }
 
+pub fn Record.heading_of(self, date: Date) -> Heading {
+  @headings.get(date) else panic("a date has a heading")
+}
+
 pub data Notes { records: Map<Text, Record> = Map() }
 
 // Adds one file's notes. A plant may go on from an earlier file, but each file has to name it.

@@ -174,40 +174,12 @@ pub fn Plant.is_newly_lost(self, organ: Size, stage: Size) -> Bool {
 }
 
 // Returns how the nearest of this date's loss lines takes the organ, by its own name or a stem's.
-spec fn taken(plant: Plant, organ: Size, stage: Size) -> Loss? {
+pub spec fn taken(plant: Plant, organ: Size, stage: Size) -> Loss? {
   decreases organ
 
   if organ >= plant.organs.size { return none }
   if plant.loss_lines[organ] is some(line) and line.stage == stage { return line.loss }
   taken(plant, (try plant.organs[organ].base).stem, stage)
-}
-
-// No organ is shed at this stage just for being left off its list.
-pub spec fn Plant.loses_only_by_lines(self, stage: Size) -> Bool {
-  every organ, ending in @endings {
-    if ending.stage == stage { taken(self, organ, stage) is not none }
-  }
-}
-
-// Returns the first organ that's shed at this stage with no loss line to take it.
-pub fn Plant.first_left_off(self, stage: Size) -> Size? {
-  require stage < @dates.size
-
-  claim (result is none) == @loses_only_by_lines(stage)
-
-  for at, organ in @organs {
-    if @endings[at].stage != stage or @loss_lines[at] is not none { continue }
-    if organ.base is some(base) and @endings[base.stem].stage == stage { continue }
-
-    // Its stem still stands, so no loss line further down takes it either.
-    if organ.base is some(base) {
-      proof losses_last(self, base.stem, stage, stage)
-    }
-
-    return at
-  }
-
-  none
 }
 
 fn Plant.is_standing_stem(self, organ: Size, stage: Size) -> Bool {

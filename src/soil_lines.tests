@@ -1,4 +1,3 @@
-// When a plain date needs its `soil:` line.
 import server/scenarios { CommandResult, run_command, write_file }
 import ./command { refusal, with_tool }
 import ./helpers { plant_from }
