@@ -3,15 +3,13 @@ part proofs/history
 
 import time { Date }
 import ./endings { Clash }
-import ./losses { Losses }
-import ./notes { Joint, Kind, Mistake, Record, Sighting, Site, Visit }
+import ./losses
+import ./notes { Joint, Mistake, Record, Sighting, Site, Visit }
 import ./plant { Base, NotAStem, Organ, Plant, is_in_order }
 import ./refusals
+import ./sightings { Sightings, all_agree, comes_from, includes, is_consistent, sightings_of }
 import ./soil_lines { lacks_soil_line, loses_only_by_lines }
 import ./timeline { Evidence, Timeline }
-
-// Each organ's sightings by its name, earliest first. The organs are in order of first sighting.
-type Sightings = Map<Text, List<Sighting>>
 
 spec fn grows_at(organs: [Organ], at: Int, site: Site) -> Bool {
   match site {
@@ -56,23 +54,6 @@ spec fn has_distinct_names(organs: [Organ]) -> Bool {
   }
 }
 
-// An organ is listed once a date and never moves. Only a bud changes, and never into a leaf.
-spec fn can_follow(earlier: Sighting, later: Sighting) -> Bool {
-  earlier.date < later.date
-    and earlier.site == later.site
-    and (earlier.kind == later.kind or (earlier.kind is :bud and later.kind is not :leaf))
-}
-
-spec fn all_agree(all: [Sighting]) -> Bool {
-  every second in 0..all.size {
-    every first in 0..second {
-      all[first].name != all[second].name
-        or can_follow(all[first], all[second])
-        or can_follow(all[second], all[first])
-    }
-  }
-}
-
 pub fn combine(record: Record) -> Plant {
   claim if not all_agree(record.sightings) { fails }
   claim if succeeds {
@@ -111,12 +92,12 @@ pub fn combine(record: Record) -> Plant {
   dates = record.headings.keys().sorted()
   visits = visits_on(dates, record)
   lost = losses.by_name(record.loss_lines)
-  sightings = by_organ(record.sightings, lost)
-  is_unsprouted = not dates.is_empty() and sightings.is_empty() and lost.is_empty()
+  sighted = sightings.by_name(record.sightings, lost)
+  is_unsprouted = not dates.is_empty() and sighted.is_empty() and lost.is_empty()
   organs = if is_unsprouted {
     List<Organ>()
   } else {
-    connect(find_main_stem(record, sightings), sightings, dates)
+    connect(find_main_stem(record, sighted), sighted, dates)
   }
 
   loss_lines = losses.by_organ(lost, organs, dates)
@@ -124,12 +105,12 @@ pub fn combine(record: Record) -> Plant {
   combined = Plant(record.name, arrangement, dates, visits, organs, loss_lines) catch e {
     fail match e {
       Clash(clash) => losses.explain(clash, lost, record)
-      NotAStem(fault) => bearer_mistake(fault, sightings)
+      NotAStem(fault) => bearer_mistake(fault, sighted)
     }
   }
 
   soil_lines.check(combined, record)
-  proof sightings_are_shown(record.sightings, sightings, combined)
+  proof sightings_are_shown(record.sightings, sighted, combined)
   combined
 }
 
@@ -146,54 +127,6 @@ fn visits_on(dates: [Date], record: Record) -> List<Visit> {
   }
 
   headings.map(heading => heading.visit)
-}
-
-fn by_organ(all: [Sighting], lost: Losses) -> Sightings {
-  claim if succeeds {
-    is_consistent(result) and comes_from(result, all) and includes(result, all)
-  }
-
-  claim if succeeds { all_agree(all) }
-
-  var sightings = Sightings()
-  sorted = all.sorted_by(each => each.date)
-  for at, sighting in sorted {
-    invariant is_consistent(sightings)
-    invariant comes_from(sightings, sorted[..at])
-    invariant includes(sightings, sorted[..at])
-    invariant all_agree(sorted[..at])
-
-    edit earlier = sightings.get_or_insert(sighting.name, [])
-    if earlier.last() is some(last) {
-      // Regrowth that's given a lost organ's name may not match it, but the loss is the real
-      // trouble.
-      if lost.get(sighting.name) is some(line) and last.date < line.date <= sighting.date {
-        fail refusals.listed_after_loss(sighting, line)
-      }
-
-      check_follows(last, sighting)
-    }
-
-    earlier.push(sighting)
-  }
-
-  sightings
-}
-
-table can_become(from: Kind, to: Kind) -> Bool {
-  :bud    | :bud or :stem or :flower => true
-  :stem   | :stem                    => true
-  :leaf   | :leaf                    => true
-  :flower | :flower                  => true
-  _       | _                        => false
-}
-
-fn check_follows(last: Sighting, next: Sighting) {
-  if last.date == next.date { fail refusals.listed_twice(next, last) }
-
-  if last.site != next.site { fail refusals.moved(next, last) }
-
-  if not can_become(last.kind, next.kind) { fail refusals.changed_kind(next, last) }
 }
 
 fn find_main_stem(record: Record, sightings: Sightings) -> Text {
@@ -309,10 +242,6 @@ fn connect(main: Str, sightings: Sightings, dates: [Date]) -> List<Organ> {
   }
 
   organs
-}
-
-fn sightings_of(name: Str, sightings: Sightings) -> [Sighting] {
-  sightings.get(name) else panic("an organ's name comes from a sighting")
 }
 
 fn organ(name: Str, base: Base?, sightings: Sightings, dates: [Date]) -> Organ {

@@ -1,27 +1,6 @@
 // What each step of combining knows, and how that adds up to the claims on `combine`.
 part of history
 
-// Each organ has its own sightings, and they agree.
-spec fn is_consistent(sightings: Sightings) -> Bool {
-  every name, seen in sightings {
-    seen.size > 0 and every at, sighting in seen {
-      sighting.name == name and every earlier in 0..at { can_follow(seen[earlier], sighting) }
-    }
-  }
-}
-
-spec fn comes_from(sightings: Sightings, all: [Sighting]) -> Bool {
-  every _, seen in sightings {
-    every sighting in seen { all.has(sighting) }
-  }
-}
-
-spec fn includes(sightings: Sightings, all: [Sighting]) -> Bool {
-  every sighting in all {
-    sightings.get(sighting.name) is some(seen) and seen.has(sighting)
-  }
-}
-
 spec fn is_dated(sightings: Sightings, dates: [Date]) -> Bool {
   is_in_order(dates) and every _, seen in sightings {
     every sighting in seen { dates.has(sighting.date) }
