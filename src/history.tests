@@ -1,4 +1,7 @@
+// These tests go through `combine`, so they also cover its steps in sightings.stet and tree.stet.
 import ./helpers { march, plant_from, timeline_of }
+import ./notes { Kind }
+import ./plant { Base, Organ }
 
 // The lists begin on line 5.
 const heading = "plant A\nleaves alternate\ndate 2027-03-01\nsoil: stem main\n"
@@ -72,8 +75,8 @@ test "an organ is listed once a date, and never moves" {
 }
 
 test "only a bud changes its kind, and never into a leaf" {
-  from = each(notes.Kind.all).name
-  to = each(notes.Kind.all).name
+  from = each(Kind.all).name
+  to = each(Kind.all).name
   is_allowed = from == to or (from == "bud" and to != "leaf")
   expect complaint("{heading}main 1: {from} X\n{next_week}\nmain 1: {to} X")
     == if is_allowed { "accepted" } else { "n:7: X can't become a {to}: it's a {from} at n:5" }
@@ -101,7 +104,7 @@ test "only a stem bears organs" {
 type Name = m | a | b | c
 type Day = Int where 1 <= it <= 3
 type Number = Int where 1 <= it <= 2
-data Line { name: Name, kind: notes.Kind, on: (Name, Number)?, day: Day }
+data Line { name: Name, kind: Kind, on: (Name, Number)?, day: Day }
 
 fn Line.text(self) -> Text {
   site = if @on is some((stem, number)) { "{stem.name} {number}" } else { "soil" }
@@ -182,7 +185,7 @@ test "any one more line is accepted, or else refused with a line at fault" {
   for on in sites {
     for day in 1..=3 {
       for name in Name.all {
-        for kind in notes.Kind.all {
+        for kind in Kind.all {
           expect_judged_rightly(sound_lines + [Line { name, kind, on, day }])
         }
       }

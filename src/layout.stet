@@ -76,6 +76,7 @@ pub fn place_organs(plant: Plant) -> List<Place> {
     }
   }
 
+  // The rows are stacked around the main stem, which a seed doesn't have yet.
   if plant.organs.is_empty() { return [] }
 
   knots = seating.seat_organs(plant)

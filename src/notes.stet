@@ -47,6 +47,11 @@ pub type Record {
   claim every sighting in @sightings { @headings.has(sighting.date) }
   claim every line in @loss_lines { @headings.has(line.date) }
 
+// A seed that hasn't come up has dates, but nothing under any of them.
+pub fn Record.is_seed(self) -> Bool {
+  not @headings.is_empty() and @sightings.is_empty() and @loss_lines.is_empty()
+}
+
 pub fn Record.heading_of(self, date: Date) -> Heading {
   @headings.get(date) else panic("a date has a heading")
 }

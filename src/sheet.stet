@@ -131,7 +131,9 @@ fn draw_plant(
 
 // Rules a numbered line through each of the main stem's joints, to lead the eye from date to date.
 fn draw_joint_lines(places: [Place], soil: Int, width: Int) -> Html {
+  // A seed has no main stem, and so no joints to number.
   main = places.first() else return ""
+
   var lines = List<Html>()
   for step, knot in main.knots {
     if step > 0 and main.knots[step - 1].joint == knot.joint { continue }
