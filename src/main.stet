@@ -36,13 +36,10 @@ fn check_out(options: Options) {
   overwriting.check(out.path(), options.files.map(file => file.path()))
 }
 
-fn read_plants(options: Options) -> List<Plant> {
-  // This comes first, as the notes may only seem wrong because --out took one of their files.
-  check_out(options)
-
+fn read_plants(files: [cli.File]) -> List<Plant> {
   var all = Notes {}
-  if options.files.is_empty() { all.read("stdin", decode("stdin", io.read_stdin())) }
-  for file in options.files {
+  if files.is_empty() { all.read("stdin", decode("stdin", io.read_stdin())) }
+  for file in files {
     name = "{file.text()}"
     all.read(name, decode(name, io.reader(file.path()).read_all()))
   }
@@ -59,6 +56,11 @@ fn decode(file: Str, bytes: [u8]) -> Text {
   fail Mistake { source: notes.Source { file, line }, message: "this isn't UTF-8" }
 }
 
+// Every plant has a date, so without a range none is left out.
+fn why_nothing_is_shown(range: Period) -> Text {
+  if range.is_unlimited() { "the notes have no plants" } else { "no plant has a date in the range" }
+}
+
 fn report(exit_code: u8, message: Str) -> u8 {
   io.report(exit_code, "schematics: {system.unquoted_line(message)}")
 }
@@ -66,22 +68,22 @@ fn report(exit_code: u8, message: Str) -> u8 {
 fn main() -> u8 {
   options = cli.read<Options>("schematics") catch e { return cli.report(e) }
   range = period.parse(options.from, options.until) catch e { return report(2, e.message) }
-  all = read_plants(options) catch e {
+
+  // This comes first, as the notes may only seem wrong because --out took one of their files.
+  check_out(options) catch e { return report(2, "{e}") }
+  all = read_plants(options.files) catch e {
     return match e {
       Mistake(mistake) => report(1, "{mistake.source}: {mistake.message}")
-      overwriting.Refusal(refusal) => report(2, "{refusal}")
       io.Error(error) => report(2, "{error}")
     }
   }
-
-  if all.is_empty() and range == Period {} { return report(1, "the notes have no plants") }
 
   var plants = List<Plant>()
   for each in take all {
     if each.during(range) is some(shown) { plants.push(shown) }
   }
 
-  if plants.is_empty() { return report(1, "no plant has a date in the range") }
+  if plants.is_empty() { return report(1, why_nothing_is_shown(range)) }
   (noun, output) = if options.as_table {
     ("table", census.write(plants))
   } else {

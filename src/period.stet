@@ -13,6 +13,8 @@ pub fn Period.has(self, date: Date) -> Bool {
   (@from else date) <= date <= (@until else date)
 }
 
+pub fn Period.is_unlimited(self) -> Bool { @from is none and @until is none }
+
 // Reads what was given for --from and --until. If both are wrong, both are named.
 pub fn parse(from: Text?, until: Text?) -> Period {
   var wrong = List<Text>()
