@@ -3,7 +3,6 @@ import io
 import system
 import ./census
 import ./history
-import ./lines
 import ./notes { Mistake, Notes }
 import ./overwriting
 import ./period { Period }
@@ -38,22 +37,13 @@ fn check_out(options: Options) {
 
 fn read_plants(files: [cli.File]) -> List<Plant> {
   var all = Notes {}
-  if files.is_empty() { all.read("stdin", decode("stdin", io.read_stdin())) }
+  if files.is_empty() { all.read("stdin", notes.decode("stdin", io.read_stdin())) }
   for file in files {
     name = "{file.text()}"
-    all.read(name, decode(name, io.reader(file.path()).read_all()))
+    all.read(name, notes.decode(name, io.reader(file.path()).read_all()))
   }
 
   all.records.values().map(record => history.combine(record))
-}
-
-fn decode(file: Str, bytes: [u8]) -> Text {
-  if not bytes.has(0) and bytes.utf8() is some(text) { return text }
-
-  var good = 0
-  while bytes.decode_char(good) is some((_, size)) and bytes[good] != 0 { good += size }
-  line = lines.as_seen(bytes[..good].utf8_lossy()).size
-  fail Mistake { source: notes.Source { file, line }, message: "this isn't UTF-8" }
 }
 
 // Every plant has a date, so without a range none is left out.

@@ -58,10 +58,20 @@ pub fn Record.heading_of(self, date: Date) -> Heading {
 
 pub data Notes { records: Map<Text, Record> = Map() }
 
+// Returns a file's text, or refuses it at the first byte that's zero or isn't UTF-8. UTF-16 can
+// pass for UTF-8 with zero bytes in it, but its names would be garbled.
+pub fn decode(file: Str, bytes: [u8]) -> Text {
+  if not bytes.has(0) and bytes.utf8() is some(text) { return text }
+
+  var good = 0
+  while bytes.decode_char(good) is some((_, size)) and bytes[good] != 0 { good += size }
+  line = lines.as_seen(bytes[..good].utf8_lossy()).size
+  fail Mistake { source: Source { file, line }, message: "this isn't UTF-8" }
+}
+
 // Adds one file's notes. A plant may go on from an earlier file, but each file has to name it.
 pub fn Notes.read(edit self, file: Str, text: Str) {
-  // UTF-16 can pass for UTF-8 with zero bytes in it, but its names would be garbled.
-  proved require not text.bytes.has(0)
+  proved require not text.bytes.has(0)  // `decode` sees to this.
 
   var plant: Text? = none, date: Date? = none
   for index, line in lines.as_seen(text) {
