@@ -111,11 +111,6 @@ pub fn Notes.read(edit self, file: Str, text: Str) {
   }
 }
 
-// Tells notes from other text, even if they have mistakes.
-pub fn names_a_plant(text: Str) -> Bool {
-  lines.as_seen(text).any(line => line.words().first() == "plant")
-}
-
 fn Record.set_arrangement(edit self, word: Str, source: Source) {
   arrangement = Arrangement.from_name(word)
     else fail Mistake { source, message: "expected `leaves alternate` or `leaves paired`" }

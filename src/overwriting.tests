@@ -3,6 +3,7 @@ import server/scenarios { CommandResult, read_file, read_file_bytes, run_command
 import ./command { header_line, refusal, week_1, week_2, with_tool }
 import ./helpers { utf16 }
 import ./model
+import ./notes { accented_notes, retyped }
 
 const not_replaced = "--out names a file that isn't a picture or a table"
 
@@ -114,6 +115,10 @@ test "a file that the run reads is kept, by any name, and even if it's empty" wi
       == refusal(2, "--out names one of the notes' files")
     expect read_file("week2") == week_2 and read_file("week3") == ""
   })
+}
+
+test "notes behind a stream are known by their `plant` line, however it was typed" (seed: u32) {
+  expect has_plant_line(retyped(accented_notes(seed), seed))
 }
 
 test "a file that can't be read is kept" with scenarios {

@@ -59,6 +59,9 @@ done
 cp notes kept
 expect_exit 2 sh -c '"$PROGRAM" -o /dev/stdout < notes >> notes'
 cmp notes kept
+expect_exit 2 sh -c '"$PROGRAM" kept -o /dev/stdout >> notes'
+expect_text err "--out names one of the notes' files"
+cmp notes kept
 
 expect_exit 2 "$PROGRAM" missing
 expect_text err 'no such file or folder'
