@@ -31,9 +31,9 @@ spec fn has_cause(
   endings: [Ending],
   organs: [Organ],
   visits: [Visit],
-  line: Ending?,
+  noted: Ending?,
 ) -> Bool {
-  if line is some(own) {
+  if noted is some(own) {
     endings[at] == own
   } else if organs[at].base is some(base) and endings[base.stem].stage == endings[at].stage {
     endings[at] == endings[base.stem]
@@ -47,10 +47,10 @@ pub spec fn have_causes(
   endings: [Ending],
   organs: [Organ],
   visits: [Visit],
-  loss_lines: [Ending?],
+  noted_endings: [Ending?],
 ) -> Bool {
-  loss_lines.size == organs.size
-    and every at in 0..organs.size { has_cause(at, endings, organs, visits, loss_lines[at]) }
+  noted_endings.size == organs.size
+    and every at in 0..organs.size { has_cause(at, endings, organs, visits, noted_endings[at]) }
 }
 
 // An organ with no loss line only gets past a full list if it's known then or later, or if
@@ -59,11 +59,11 @@ pub spec fn none_linger(
   endings: [Ending],
   organs: [Organ],
   visits: [Visit],
-  loss_lines: [Ending?],
+  noted_endings: [Ending?],
 ) -> Bool {
   every at, organ in organs {
     every stage in 0..endings[at].stage {
-      if loss_lines[at] is none and visits[stage] is :full {
+      if noted_endings[at] is none and visits[stage] is :full {
         organ.timeline.is_known_in(stage, visits.size) or any child in 0..organs.size {
           organs[child].base?.stem == at and endings[child].stage > stage
         }
@@ -72,27 +72,27 @@ pub spec fn none_linger(
   }
 }
 
-// `loss_lines` has the ending that the notes give for each organ, if they name it.
-pub fn decide(organs: [Organ], visits: [Visit], loss_lines: [Ending?]) -> List<Ending> {
-  proved require is_tree(organs, visits.size), loss_lines.size == organs.size
+// `noted_endings` has the ending that the notes give for each organ, if they name it.
+pub fn decide(organs: [Organ], visits: [Visit], noted_endings: [Ending?]) -> List<Ending> {
+  proved require is_tree(organs, visits.size), noted_endings.size == organs.size
 
   claim if succeeds { fit_the_lists(result, organs, visits.size) }
-  claim if succeeds { have_causes(result, organs, visits, loss_lines) }
-  claim if succeeds { none_linger(result, organs, visits, loss_lines) }
+  claim if succeeds { have_causes(result, organs, visits, noted_endings) }
+  claim if succeeds { none_linger(result, organs, visits, noted_endings) }
 
-  earliest = earliest_ends(organs, loss_lines, proof_only(visits.size))
+  earliest = earliest_ends(organs, noted_endings, proof_only(visits.size))
   var endings = List<Ending>()
   for at, organ in organs {
     invariant endings.size == at and every done in 0..at {
       earliest[done] <= endings[done].stage <= visits.size
-        and has_cause(done, endings, organs, visits, loss_lines[done])
+        and has_cause(done, endings, organs, visits, noted_endings[done])
         and (if organs[done].base is some(base) { endings[done].stage <= endings[base.stem].stage })
         and every stage in earliest[done]..endings[done].stage { visits[stage] is not :full }
     }
 
     left_off = Ending { stage: next_full(visits, earliest[at]), loss: :shed }
     endings.push(
-      if loss_lines[at] is some(own) {
+      if noted_endings[at] is some(own) {
         own
       } else if organ.base is some(base) and endings[base.stem].stage <= left_off.stage {
         endings[base.stem]
@@ -109,15 +109,15 @@ pub fn decide(organs: [Organ], visits: [Visit], loss_lines: [Ending?]) -> List<E
 spec fn are_earliest(
   ends: [Size],
   organs: [Organ],
-  loss_lines: [Ending?],
+  noted_endings: [Ending?],
   stage_count: Int,
   first: Int,
 ) -> Bool {
   ends.size == organs.size and every at, organ in organs {
     can_end_at(organ, ends[at], stage_count)
       and (if at >= first and organ.base is some(base) { ends[at] <= ends[base.stem] })
-      and if at >= first and loss_lines[at] is some(line) {
-        ends[at] == line.stage
+      and if at >= first and noted_endings[at] is some(noted) {
+        ends[at] == noted.stage
       } else {
         organ.timeline.is_known_in(ends[at] - 1, stage_count) or any child in first..organs.size {
           organs[child].base?.stem == at and ends[child] == ends[at]
@@ -130,25 +130,25 @@ spec fn are_earliest(
 // anything on it to stand from then on.
 fn earliest_ends(
   organs: [Organ],
-  loss_lines: [Ending?],
+  noted_endings: [Ending?],
   stage_count: ProofOnly<Size>,
 ) -> List<Size> {
-  proved require is_tree(organs, stage_count), loss_lines.size == organs.size
+  proved require is_tree(organs, stage_count), noted_endings.size == organs.size
 
-  claim if succeeds { are_earliest(result, organs, loss_lines, stage_count, 0) }
+  claim if succeeds { are_earliest(result, organs, noted_endings, stage_count, 0) }
 
   var earliest = organs.map(organ => organ.timeline.known_until())
   for at in reverse 0..organs.size {
-    invariant are_earliest(earliest, organs, loss_lines, stage_count, at)
+    invariant are_earliest(earliest, organs, noted_endings, stage_count, at)
 
     organ = organs[at]
-    if loss_lines[at] is some(line) {
-      if organ.timeline.stages[..line.stage].all(evidence => evidence is :missing) {
+    if noted_endings[at] is some(noted) {
+      if organ.timeline.stages[..noted.stage].all(evidence => evidence is :missing) {
         fail Clash.not_yet_known(organ.name)
       }
 
-      if earliest[at] > line.stage { fail Clash.outlived(organ.name, branch_of(at, organs)) }
-      earliest[at] = line.stage
+      if earliest[at] > noted.stage { fail Clash.outlived(organ.name, branch_of(at, organs)) }
+      earliest[at] = noted.stage
     }
 
     if organ.base is some(base) { earliest[base.stem] = max(earliest[base.stem], earliest[at]) }

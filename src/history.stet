@@ -62,7 +62,7 @@ pub fn combine(record: Record) -> Plant {
 
   claim if succeeds { shows_only(result, record.sightings) }
   claim if succeeds {
-    losses.are_matched(record.loss_lines, result.loss_lines, result.organs, result.dates)
+    losses.are_matched(record.loss_lines, result.noted_endings, result.organs, result.dates)
   }
 
   // A list that leaves out even the main stem is no evidence that anything else is gone.
@@ -78,9 +78,9 @@ pub fn combine(record: Record) -> Plant {
   lost = losses.by_name(record.loss_lines)
   sighted = sightings.by_name(record.sightings, lost)
   organs = tree.build(record, sighted, dates)
-  loss_lines = losses.by_organ(lost, organs, dates)
-  prove losses.are_matched(record.loss_lines, loss_lines, organs, dates)
-  combined = Plant(record.name, arrangement, dates, visits, organs, loss_lines) catch e {
+  noted = losses.noted_endings(lost, organs, dates)
+  prove losses.are_matched(record.loss_lines, noted, organs, dates)
+  combined = Plant(record.name, arrangement, dates, visits, organs, noted) catch e {
     fail match e {
       Clash(clash) => losses.explain(clash, lost, record)
       NotAStem(fault) => bearer_mistake(fault, sighted)

@@ -52,7 +52,7 @@ pub spec fn are_matched(
 }
 
 // Returns the ending that the loss lines give each organ.
-pub fn by_organ(losses: Losses, organs: [Organ], dates: [Date]) -> List<Ending?> {
+pub fn noted_endings(losses: Losses, organs: [Organ], dates: [Date]) -> List<Ending?> {
   proved require dates.is_sorted(), every _, line in losses { dates.has(line.date) }
 
   claim if succeeds {

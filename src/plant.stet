@@ -24,8 +24,8 @@ pub type Plant {
   // Each organ's order as a branch. A bud has the order that it would have if it grew out.
   pub readonly orders: List<Size>,
 
-  // What the notes say of each organ's loss if they name it, and how each is lost in any case.
-  pub readonly loss_lines: List<Ending?>,
+  // The ending that each organ's own loss line gives it, if any, and how each ends in any case.
+  pub readonly noted_endings: List<Ending?>,
   pub readonly endings: List<Ending>,
 
   // The stages to show. The others still have their say in how each organ is marked.
@@ -39,8 +39,8 @@ pub type Plant {
   claim is_implied_by_organs(@organs)
   claim only_stems_bear(@organs, @dates.size)
   claim fit_the_lists(@endings, @organs, @dates.size)
-  claim have_causes(@endings, @organs, @visits, @loss_lines)
-  claim none_linger(@endings, @organs, @visits, @loss_lines)
+  claim have_causes(@endings, @organs, @visits, @noted_endings)
+  claim none_linger(@endings, @organs, @visits, @noted_endings)
 
 pub spec fn is_in_order(dates: [Date]) -> Bool {
   every later in 0..dates.size {
@@ -178,7 +178,7 @@ pub spec fn taken(plant: Plant, organ: Size, stage: Size) -> Loss? {
   decreases organ
 
   if organ >= plant.organs.size { return none }
-  if plant.loss_lines[organ] is some(line) and line.stage == stage { return line.loss }
+  if plant.noted_endings[organ] is some(noted) and noted.stage == stage { return noted.loss }
   taken(plant, (try plant.organs[organ].base).stem, stage)
 }
 

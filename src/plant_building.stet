@@ -23,9 +23,9 @@ pub fn Plant.new(
   take dates: List<Date>,
   take visits: List<Visit>,
   take organs: List<Organ>,
-  take loss_lines: List<Ending?>,
+  take noted_endings: List<Ending?>,
 ) -> Plant {
-  require is_tree(organs, dates.size), visits.size == dates.size, loss_lines.size == organs.size
+  require is_tree(organs, dates.size), visits.size == dates.size, noted_endings.size == organs.size
   proved require is_in_order(dates)
   proved require every organ in organs { not organ.timeline.stages.has(:implied) }
 
@@ -33,7 +33,7 @@ pub fn Plant.new(
   claim if succeeds {
     result.dates == old dates
       and result.visits == old visits
-      and result.loss_lines == old loss_lines
+      and result.noted_endings == old noted_endings
   }
 
   claim if succeeds {
@@ -41,7 +41,7 @@ pub fn Plant.new(
   }
 
   imply_stems(edit organs, dates.size)
-  ends = endings.decide(organs, visits, loss_lines)
+  ends = endings.decide(organs, visits, noted_endings)
   check_bearers(organs, dates)
   orders = branch_orders(organs, dates.size)
   Plant {
@@ -51,7 +51,7 @@ pub fn Plant.new(
     visits,
     organs,
     orders,
-    loss_lines,
+    noted_endings,
     endings: ends,
     first_shown: 0,
     last_shown: dates.size - 1,

@@ -50,7 +50,7 @@ fn first_left_off(plant: Plant, stage: Size) -> Size? {
   claim (result is none) == loses_only_by_lines(plant, stage)
 
   for at, organ in plant.organs {
-    if plant.endings[at].stage != stage or plant.loss_lines[at] is not none { continue }
+    if plant.endings[at].stage != stage or plant.noted_endings[at] is not none { continue }
     if organ.base is some(base) and plant.endings[base.stem].stage == stage { continue }
 
     // Its stem still stands, so no loss line further down takes it either.

@@ -47,7 +47,7 @@ pub proof fn losses_are_as_noted(plant: Plant, organ: Size, stage: Size) {
 pub proof fn plain_lists_decide_alone(plant: Plant, organ: Size, stage: Size) {
   require organ < plant.organs.size, stage < plant.dates.size
   require every visit in plant.visits { visit is :full }
-  require every line in plant.loss_lines { line is none }
+  require every noted in plant.noted_endings { noted is none }
   decreases plant.organs.size - organ
 
   spec own = plant.organs[organ].timeline
