@@ -14,8 +14,8 @@ data Row { organ: Size, kind: Kind, status: Status, is_new: Bool }
 pub fn write(plants: [Plant]) -> Text {
   var text: Text = header
   for plant in plants {
-    for at, rows in rows_by_date(plant) {
-      date = plant.dates[plant.first_shown + at].text()
+    for at, rows in rows_by_shown_date(plant) {
+      date = plant.dates[plant.shown_stage(at)].text()
       for row in rows {
         csv.add_exact_row(edit text, cells(row, plant, date), ',', :lf)
       }
@@ -55,13 +55,13 @@ spec fn has_each_once(organs: [Size], count: Size) -> Bool {
 }
 
 // Text is compared by its UTF-8 bytes, which is the order of its code points.
-fn rows_by_date(plant: Plant) -> List<List<Row>> {
+fn rows_by_shown_date(plant: Plant) -> List<List<Row>> {
   claim result.size == plant.shown_count()
-  claim every at, rows in result { lists_each_once(rows, plant, plant.first_shown + at) }
+  claim every at, rows in result { lists_each_once(rows, plant, plant.shown_stage(at)) }
 
   by_name =
     List.filled_by(plant.organs.size, at => Size(at)).sorted_by(at => plant.organs[at].name[..])
-  List.filled_by(plant.shown_count(), at => rows_on(plant.first_shown + at, by_name, plant))
+  List.filled_by(plant.shown_count(), at => rows_on(plant.shown_stage(at), by_name, plant))
 }
 
 fn rows_on(stage: Size, by_name: [Size], plant: Plant) -> List<Row> {
@@ -132,7 +132,8 @@ spec fn are_alike(row: Row, figure: Figure) -> Bool {
 pub proof fn agrees_with_the_picture(plant: Plant, places: [Place], at: Size) {
   require is_laid_out(places, plant), at < plant.shown_count()
 
-  claim if rows_by_date(plant) returns rows and growth.stages(plant, places) returns figures {
+  claim if rows_by_shown_date(plant) returns rows
+      and growth.figures_by_shown_date(plant, places) returns figures {
     (every row in rows[at] {
       any figure in figures[at] { are_alike(row, figure) }
     })

@@ -45,24 +45,24 @@ spec fn is_no_longer_than_known(stem: Figure, plant: Plant, stage: Int) -> Bool 
 }
 
 // Returns the figures for each date that's shown, from the tips down.
-pub fn stages(plant: Plant, places: [Place]) -> List<List<Figure>> {
+pub fn figures_by_shown_date(plant: Plant, places: [Place]) -> List<List<Figure>> {
   from places
 
   proved require is_laid_out(places, plant)
 
   claim result.size == plant.shown_count()
   claim every at, figures in result {
-    every figure in figures { is_figure(figure, plant, places, plant.first_shown + at) }
+    every figure in figures { is_figure(figure, plant, places, plant.shown_stage(at)) }
   }
 
-  claim every at, figures in result { shows_each_once(figures, plant, plant.first_shown + at, 0) }
+  claim every at, figures in result { shows_each_once(figures, plant, plant.shown_stage(at), 0) }
   claim every figures in result {
     every figure in figures { is_attached(figure, figures, plant) }
   }
 
   claim every at, figures in result {
     every figure in figures {
-      is_no_longer_than_known(figure, plant, plant.first_shown + at)
+      is_no_longer_than_known(figure, plant, plant.shown_stage(at))
     }
   }
 
@@ -76,7 +76,7 @@ pub fn stages(plant: Plant, places: [Place]) -> List<List<Figure>> {
     }
   }
 
-  List.filled_by(plant.shown_count(), at => figures_on(plant.first_shown + at, plant, places))
+  List.filled_by(plant.shown_count(), at => figures_on(plant.shown_stage(at), plant, places))
 }
 
 spec fn has_borne(knot: Knot, plant: Plant, stage: Int) -> Bool {

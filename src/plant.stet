@@ -28,7 +28,8 @@ pub type Plant {
   pub readonly noted_endings: List<Ending?>,
   pub readonly endings: List<Ending>,
 
-  // The stages to show. The others still have their say in how each organ is marked.
+  // The stages to show. The others still have their say in how each organ is marked. A stage is
+  // always a date's position among all of `dates`, whichever are shown.
   pub readonly first_shown: Size,
   pub readonly last_shown: Size,
 }
@@ -128,6 +129,13 @@ pub fn Plant.during(take self, period: Period) -> Plant? {
 }
 
 pub fn Plant.shown_count(self) -> Size { @last_shown - @first_shown + 1 }
+
+// Returns the stage of one of the dates that are shown, given its position among those.
+pub fn Plant.shown_stage(self, position: Size) -> Size {
+  claim result == @first_shown + position
+
+  @first_shown + position
+}
 
 // The picture keeps no room for an organ that's only known after the last date shown.
 pub spec fn Plant.needs_room(self, organ: Int) -> Bool {

@@ -86,11 +86,12 @@ fn draw_plant(
   proved require is_laid_out(places, plant)
 
   // Each date is drawn in turn, and all from the one call whose claims keep the organs still.
-  claim growth.stages.calls.size == 1 and drawing.draw_stage.calls.size == plant.shown_count()
+  claim growth.figures_by_shown_date.calls.size == 1
+    and drawing.draw_stage.calls.size == plant.shown_count()
   claim before drawing.draw_stage(_, figures) {
-    any growth.stages(_, _) returned stages {
-      drawing.draw_stage.calls.size < stages.size
-        and identical(figures, stages[drawing.draw_stage.calls.size][..])
+    any growth.figures_by_shown_date(_, _) returned shown {
+      drawing.draw_stage.calls.size < shown.size
+        and identical(figures, shown[drawing.draw_stage.calls.size][..])
     }
   }
 
@@ -98,10 +99,10 @@ fn draw_plant(
   soil = name_height + extent.top
   foot = (panel_width + extent.left - extent.right) / 2
   center = panel_width / 2 - foot
-  stages = growth.stages(plant, places)
+  shown = growth.figures_by_shown_date(plant, places)
   var panels = List<Html>()
-  for at, figures in stages {
-    stage = plant.first_shown + at
+  for at, figures in shown {
+    stage = plant.shown_stage(at)
     note: Html = if plant.visits[stage] is :partial {
       " <tspan class=\"faint\">partial</tspan>"
     } else {
@@ -118,7 +119,7 @@ fn draw_plant(
       """)
   }
 
-  width = joint_numbers_width + stages.size * panel_width
+  width = joint_numbers_width + shown.size * panel_width
   Band {
     picture: """
       <text class="name" y="22">{plant.name} <tspan class="faint">{plant.arrangement.name} leaves</tspan></text>

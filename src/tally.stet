@@ -9,14 +9,14 @@ const longest_bar = 80
 // Small counts share one scale, where a branch is a tenth of the longest bar.
 const least_full_bar = 10
 
-// For each date up to the last that's shown, how many branches of order 1, 2 and so on are
+// For each stage from 0 up to the last that's shown, how many branches of order 1, 2 and so on are
 // standing. All go up to the same order, which is the highest on any of them, so that their lines
 // can be read across.
-pub data Tallies { stages: List<List<Size>>, order_count: Size }
+pub data Tallies { by_stage: List<List<Size>>, order_count: Size }
 
 pub fn of(plant: Plant) -> Tallies {
-  claim result.stages.size == plant.last_shown + 1
-  claim every stage, counts in result.stages {
+  claim result.by_stage.size == plant.last_shown + 1
+  claim every stage, counts in result.by_stage {
     counts.size == result.order_count and every index, count in counts {
       count == plant.stems_among(plant.organs.size, index + 1, stage)
     }
@@ -32,7 +32,7 @@ pub fn of(plant: Plant) -> Tallies {
   }
 
   claim result.order_count == 0
-    or any counts in result.stages { counts[result.order_count - 1] > 0 }
+    or any counts in result.by_stage { counts[result.order_count - 1] > 0 }
 
   all = List.filled_by(plant.last_shown + 1, stage => plant.tally(stage))
   var order_count: Size = 0
@@ -45,26 +45,26 @@ pub fn of(plant: Plant) -> Tallies {
     }
   }
 
-  Tallies { stages: all.map(counts => copy counts[1..order_count + 1]), order_count }
+  Tallies { by_stage: all.map(counts => copy counts[1..order_count + 1]), order_count }
 }
 
 // Returns the count that fills a bar, so that bars can be compared across these plants.
 pub fn full_bar(all: [Tallies]) -> Size {
   // No bar outgrows its chart.
   claim result > 0 and every tallies in all {
-    every counts in tallies.stages {
+    every counts in tallies.by_stage {
       every count in counts { count <= result }
     }
   }
 
   // It's no larger than it has to be, or bars would be too short to compare.
   claim result == least_full_bar or any tallies in all {
-    any counts in tallies.stages { counts.has(result) }
+    any counts in tallies.by_stage { counts.has(result) }
   }
 
   var most: Size = least_full_bar
   for tallies in all {
-    for counts in tallies.stages {
+    for counts in tallies.by_stage {
       for count in counts { most = max(most, count) }
     }
   }
@@ -81,7 +81,7 @@ pub fn Tallies.draw(self, stage: Size, full: Size, center: Int, top: Int) -> Htm
   }
 
   var lines = List<Html>()
-  for index, count in @stages[stage] {
+  for index, count in @by_stage[stage] {
     order = index + 1
     y = top + index * line_height
     bar = (count * longest_bar).ceil_div(full)
