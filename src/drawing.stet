@@ -20,11 +20,12 @@ const handle_rise = 18.0
 const tip_length = 13.0
 
 // How far from its joint a lost organ's mark is.
-const scar_distance = 12.0
+const loss_mark_distance = 12.0
 
 // The outlines that organs share, which point up from their joints.
 pub const shapes: Html = embed "shapes.svg"
 
+// Each is named by its id in shapes.svg.
 pub type Shape =
   | leaf
   | bud
@@ -34,8 +35,8 @@ pub type Shape =
   | flower_glow
   | joint
   | gap
-  | scar
-  | stump
+  | scar   // the cross, which is a shed organ's loss mark
+  | stump  // the square, which is a cut one's
 
 // Returns the class that sets a stem's color and width. High orders reuse the colors.
 pub fn order_class(order: Size) -> Text {
@@ -48,13 +49,20 @@ pub fn draw_stage(plant: Plant, figures: [Figure]) -> Html {
   for figure in figures {
     outline = draw_organ(figure, plant.orders[figure.organ])
     body: Html = if figure.has_body { outline.body } else { "" }
-    scar: Html = if figure.has_scar { draw_scar(figure.pose, figure.status) } else { "" }
+    loss_mark: Html = if figure.has_loss_mark {
+      draw_loss_mark(figure.pose, figure.status)
+    } else {
+      ""
+    }
+
     if figure.is_new { glows.push(outline.glow) }
 
     state = state_of(figure)
     title = caption(plant, figure.organ, figure.kind, state)
     edit layer = if figure.kind is :stem { stems } else { others }
-    layer.push("<g class=\"{figure.kind.name} {state}\"><title>{title}</title>{body}{scar}</g>\n")
+    layer.push(
+      "<g class=\"{figure.kind.name} {state}\"><title>{title}</title>{body}{loss_mark}</g>\n"
+    )
   }
 
   "{glows}\n{stems}{others}"
@@ -95,9 +103,9 @@ pub fn put_shape(shape: Shape, pose: Pose) -> Html {
 
 // A shed organ leaves a cross, and a cut one a square. Neither turns with its organ, since at some
 // angles the cross would read as a plus sign.
-pub fn draw_scar(pose: Pose, status: Status) -> Html {
+pub fn draw_loss_mark(pose: Pose, status: Status) -> Html {
   shape = if status is :cut { Shape.stump } else { Shape.scar }
-  "<use href=\"#{shape}\" transform=\"translate({ahead(pose, scar_distance)})\"/>"
+  "<use href=\"#{shape}\" transform=\"translate({ahead(pose, loss_mark_distance)})\"/>"
 }
 
 fn draw_stem(stem: Figure, order: Size) -> Outline {

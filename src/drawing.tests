@@ -131,15 +131,15 @@ test "a stem's tip stays within reach of its last joint, even with a glow" {
   }
 }
 
-// Returns where an organ's cross is, or would be. That's also the widest part of a bud.
+// Returns where an organ's loss mark is, or would be. That's also the widest part of a bud.
 fn middle(organ: viewer.Drawn) -> Spot {
-  organ.scar() else {
-    (x, y) = organ.base() else panic("an organ has a body or a cross")
-    vec2(x, y) + organ.direction() * scar_distance
+  organ.loss_mark() else {
+    (x, y) = organ.base() else panic("an organ has a body or a loss mark")
+    vec2(x, y) + organ.direction() * loss_mark_distance
   }
 }
 
-// A bud and a cross are both about this wide, so two that are any closer run together.
+// A bud and a loss mark are both about this wide, so two that are any closer run together.
 const bud_width = 8.0
 
 test "two buds that will be a narrow fork don't look like one" {
@@ -161,7 +161,7 @@ test "two buds that will be a narrow fork don't look like one" {
   expect (middle(buds[0]) - middle(buds[1])).length() >= bud_width
 }
 
-test "no organ or cross hides another" (seed: u32, organ_count: OrganCount, is_short: Bool) {
+test "no organ or loss mark hides another" (seed: u32, organ_count: OrganCount, is_short: Bool) {
   set_time_limit(120s)
   for panel in panels_of(sheet.draw([
     plant_from(model.make_up(seed, organ_count, is_short).notes(seed)),

@@ -15,7 +15,7 @@ pub data Figure {
   status: Status,
   is_new: Bool,
   has_body: Bool,
-  has_scar: Bool,
+  has_loss_mark: Bool,  // a cross where it was shed, or a square where it was cut
   pose: Pose,
   knots: [Knot],  // those that a stem has grown so far
   bends: [Pose],
@@ -104,7 +104,7 @@ spec fn needs_body(at: Size, plant: Plant, stage: Size) -> Bool {
   plant.status(at, stage) is :seen | :unobserved or plant.is_newly_lost(at, stage)
 }
 
-spec fn needs_scar(at: Size, plant: Plant, stage: Size) -> Bool {
+spec fn needs_loss_mark(at: Size, plant: Plant, stage: Size) -> Bool {
   plant.status(at, stage) is :shed | :cut
     and if plant.organs[at].base is some(base) {
       plant.status(base.stem, stage) is :seen | :unobserved
@@ -116,8 +116,8 @@ spec fn is_marked(figure: Figure, at: Size, plant: Plant, stage: Size) -> Bool {
     and figure.status == plant.status(at, stage)
     and figure.is_new == plant.organs[at].timeline.is_new(stage)
     and figure.has_body == needs_body(at, plant, stage)
-    and figure.has_scar == needs_scar(at, plant, stage)
-    and (figure.has_body or figure.has_scar)
+    and figure.has_loss_mark == needs_loss_mark(at, plant, stage)
+    and (figure.has_body or figure.has_loss_mark)
 }
 
 spec fn is_figure(figure: Figure, plant: Plant, places: [Place], stage: Size) -> Bool {
@@ -132,7 +132,7 @@ spec fn shows_each_once(figures: [Figure], plant: Plant, stage: Size, first: Int
     figure.organ >= first and every before in 0..index { figures[before].organ > figure.organ }
   })
     and every at in 0..plant.organs.size {
-      if at >= first and (needs_body(at, plant, stage) or needs_scar(at, plant, stage)) {
+      if at >= first and (needs_body(at, plant, stage) or needs_loss_mark(at, plant, stage)) {
         any figure in figures { figure.organ == at }
       }
     }
@@ -172,7 +172,7 @@ fn figures_on(stage: Size, plant: Plant, places: [Place]) -> List<Figure> {
   figures
 }
 
-// An organ is drawn faded on the date that it's lost. After that, only its scar is left.
+// An organ is drawn faded on the date that it's lost. After that, only its loss mark is left.
 fn figure_of(at: Size, stage: Size, plant: Plant, place: Place) -> Figure? {
   from place
 
@@ -185,15 +185,15 @@ fn figure_of(at: Size, stage: Size, plant: Plant, place: Place) -> Figure? {
   claim if result is some(figure) {
     is_marked(figure, at, plant, stage)
   } else {
-    not needs_body(at, plant, stage) and not needs_scar(at, plant, stage)
+    not needs_body(at, plant, stage) and not needs_loss_mark(at, plant, stage)
   }
 
   organ = plant.organs[at]
   kind = try organ.timeline.kind(stage)
   status = plant.status(at, stage)
   has_body = status.is_standing() or plant.is_newly_lost(at, stage)
-  has_scar = status.is_lost() and is_on_standing_stem(plant, organ, stage)
-  if not has_body and not has_scar { return none }
+  has_loss_mark = status.is_lost() and is_on_standing_stem(plant, organ, stage)
+  if not has_body and not has_loss_mark { return none }
 
   grown = if kind is :stem { knots_grown(plant, place, stage) } else { 0 }
   Figure {
@@ -202,7 +202,7 @@ fn figure_of(at: Size, stage: Size, plant: Plant, place: Place) -> Figure? {
     status,
     is_new: organ.timeline.is_new(stage),
     has_body,
-    has_scar,
+    has_loss_mark,
     pose: place.pose,
     knots: place.knots[..grown],
     bends: place.bends[..grown],

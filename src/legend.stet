@@ -30,8 +30,8 @@ table Entry  | label: Str {
 
 fn sample(entry: Entry) -> Html {
   leaf = put_shape(:leaf, sideways)
-  scar = drawing.draw_scar(sideways, :shed)
-  stump = drawing.draw_scar(sideways, :cut)
+  scar = drawing.draw_loss_mark(sideways, :shed)
+  stump = drawing.draw_loss_mark(sideways, :cut)
   middle = Pose { ..sideways, point: Point { x: 13, y: 0 } }
   match entry {
     :leaf => "<g class=\"leaf\">{leaf}</g>"

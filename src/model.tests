@@ -233,7 +233,11 @@ pub fn Model.mark(self, at: Size, date: Int) -> Text? {
     return if is_new { "{kind} unobserved new" } else { "{kind} unobserved" }
   }
 
-  if @has_scar(at, date) or @has_body(at, date) { "{kind} {@how_lost(at, date)}" } else { none }
+  if @has_loss_mark(at, date) or @has_body(at, date) {
+    "{kind} {@how_lost(at, date)}"
+  } else {
+    none
+  }
 }
 
 // A lost organ is still drawn on the first date that it's gone.
@@ -241,7 +245,7 @@ pub fn Model.has_body(self, at: Size, date: Int) -> Bool {
   @is_standing(at, date) or @is_standing(at, date - 1)
 }
 
-pub fn Model.has_scar(self, at: Size, date: Int) -> Bool {
+pub fn Model.has_loss_mark(self, at: Size, date: Int) -> Bool {
   is_lost = @was_there(at, 0, date) and not @is_standing(at, date)
   is_lost and if @organs[at].parent is some(parent) { @is_standing(parent, date) } else { true }
 }

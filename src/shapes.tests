@@ -146,8 +146,8 @@ test "every outline stays within an organ's reach of its joint" {
 test "a cross or a square stays within reach too, whichever way its organ pointed" {
   (status, shape) = each((Status.shed, "scar"), (Status.cut, "stump"))
   for angle in 0..360 by 5 {
-    scar = drawing.draw_scar(Pose { point: Point { x: 0, y: 0 }, angle: F64(angle) }, status)
-    [x, y] = numbers_in(scar.text()) else panic("a mark is only shifted")
+    mark = drawing.draw_loss_mark(Pose { point: Point { x: 0, y: 0 }, angle: F64(angle) }, status)
+    [x, y] = numbers_in(mark.text()) else panic("a mark is only shifted")
     expect reaches(drawing.shapes.text(), vec2(-x, -y))[shape] <= F64(organ_reach)
   }
 }

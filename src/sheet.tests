@@ -160,9 +160,9 @@ test "every mark and tally matches a model of the spec" (
     for at in 0..organ_count {
       drawn = panel.organ("o{at}") else continue
       expect (drawn.base() is not none) == made_up.has_body(at, date)
-      expect (drawn.scar() is not none) == made_up.has_scar(at, date)
+      expect (drawn.loss_mark() is not none) == made_up.has_loss_mark(at, date)
       expect drawn.shapes.has("stump")
-        == (made_up.has_scar(at, date) and drawn.class.ends_with(" cut"))
+        == (made_up.has_loss_mark(at, date) and drawn.class.ends_with(" cut"))
     }
   }
 }
@@ -191,7 +191,7 @@ test "no organ moves or turns from date to date" (
 }
 
 // The picture's numbers are rounded to a tenth of a pixel, which the limits here allow for.
-test "a shoot grows the way that its bud pointed, and a cross is where its organ was" (
+test "a shoot grows the way that its bud pointed, and a loss mark is where its organ was" (
   seed: u32,
   organ_count: OrganCount,
   is_short: Bool,
@@ -199,12 +199,12 @@ test "a shoot grows the way that its bud pointed, and a cross is where its organ
   panels = panels_of(draw([plant_from(model.make_up(seed, organ_count, is_short).notes(seed))]))
   for at in 0..organ_count {
     dates = panels.filter_map(panel => panel.organ("o{at}"))
-    (x, y) = dates[0].base() else panic("an organ begins as a scar")
+    (x, y) = dates[0].base() else panic("an organ begins as a loss mark")
     direction = dates[0].direction()
     for drawn in dates {
       if drawn.base() is not none { expect (drawn.direction() - direction).length() < 0.01 }
-      if drawn.scar() is some(scar) {
-        expect (scar - vec2(x, y) - direction * 12.0).length() < 0.15
+      if drawn.loss_mark() is some(spot) {
+        expect (spot - vec2(x, y) - direction * 12.0).length() < 0.15
       }
     }
   }

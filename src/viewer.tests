@@ -93,18 +93,18 @@ pub fn numbers_in(text: Str) -> List<F64> {
   text.split_in(separators).filter_map(word => word.to_float())
 }
 
-fn is_scar(shape: Str) -> Bool { shape is "scar" | "stump" }
+fn is_loss_mark(shape: Str) -> Bool { shape is "scar" | "stump" }
 
-// Returns where an organ that isn't just a scar meets its stem, with y going down.
+// Returns where an organ that isn't just a loss mark meets its stem, with y going down.
 pub fn Drawn.base(self) -> (F64, F64)? {
-  if @shapes.all(shape => is_scar(shape)) { return none }
+  if @shapes.all(shape => is_loss_mark(shape)) { return none }
   numbers = numbers_in(if @path.is_empty() { @transforms[0] } else { @path })
   (numbers[0], numbers[1])
 }
 
 pub type Spot = Vec2<F64>
 
-// Returns which way an organ that isn't just a scar points, as a step of one pixel.
+// Returns which way an organ that isn't just a loss mark points, as a step of one pixel.
 pub fn Drawn.direction(self) -> Spot {
   if @path.is_empty() {
     angle = numbers_in(@transforms[0])[2].to_radians()
@@ -116,8 +116,8 @@ pub fn Drawn.direction(self) -> Spot {
   step * (1.0 / step.length())
 }
 
-pub fn Drawn.scar(self) -> Spot? {
-  numbers = numbers_in(@transforms[try @shapes.find_where(shape => is_scar(shape))])
+pub fn Drawn.loss_mark(self) -> Spot? {
+  numbers = numbers_in(@transforms[try @shapes.find_where(shape => is_loss_mark(shape))])
   vec2(numbers[0], numbers[1])
 }
 
