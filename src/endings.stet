@@ -25,7 +25,7 @@ pub spec fn fit_the_lists(endings: [Ending], organs: [Organ], stage_count: Int) 
   }
 }
 
-// An organ is lost by its own loss line, or with its stem, or else by being left off a full list.
+// An organ is lost by its own loss line, or with its stem, or else by being left off a plain date.
 spec fn has_cause(
   at: Int,
   endings: [Ending],
@@ -39,7 +39,7 @@ spec fn has_cause(
     endings[at] == endings[base.stem]
   } else {
     endings[at].loss is :shed
-      and (endings[at].stage == visits.size or visits[endings[at].stage] is :full)
+      and (endings[at].stage == visits.size or visits[endings[at].stage] is :plain)
   }
 }
 
@@ -53,7 +53,7 @@ pub spec fn have_causes(
     and every at in 0..organs.size { has_cause(at, endings, organs, visits, noted_endings[at]) }
 }
 
-// An organ with no loss line only gets past a full list if it's known then or later, or if
+// An organ with no loss line only gets past a plain date if it's known then or later, or if
 // something on it gets past too.
 pub spec fn none_linger(
   endings: [Ending],
@@ -63,7 +63,7 @@ pub spec fn none_linger(
 ) -> Bool {
   every at, organ in organs {
     every stage in 0..endings[at].stage {
-      if noted_endings[at] is none and visits[stage] is :full {
+      if noted_endings[at] is none and visits[stage] is :plain {
         organ.timeline.is_known_in(stage, visits.size) or any child in 0..organs.size {
           organs[child].base?.stem == at and endings[child].stage > stage
         }
@@ -87,10 +87,10 @@ pub fn decide(organs: [Organ], visits: [Visit], noted_endings: [Ending?]) -> Lis
       earliest[done] <= endings[done].stage <= visits.size
         and has_cause(done, endings, organs, visits, noted_endings[done])
         and (if organs[done].base is some(base) { endings[done].stage <= endings[base.stem].stage })
-        and every stage in earliest[done]..endings[done].stage { visits[stage] is not :full }
+        and every stage in earliest[done]..endings[done].stage { visits[stage] is not :plain }
     }
 
-    left_off = Ending { stage: next_full(visits, earliest[at]), loss: :shed }
+    left_off = Ending { stage: next_plain(visits, earliest[at]), loss: :shed }
     endings.push(
       if noted_endings[at] is some(own) {
         own
@@ -166,15 +166,15 @@ fn branch_of(stem: Size, organs: [Organ]) -> Set<Text> {
   names
 }
 
-// Only a full list shows that an organ is gone by leaving it off.
-fn next_full(visits: [Visit], from: Size) -> Size {
+// Only a plain date shows that an organ is gone by leaving it off.
+fn next_plain(visits: [Visit], from: Size) -> Size {
   require from <= visits.size
 
-  claim from <= result <= visits.size and (result == visits.size or visits[result] is :full)
-  claim every stage in from..result { visits[stage] is not :full }
+  claim from <= result <= visits.size and (result == visits.size or visits[result] is :plain)
+  claim every stage in from..result { visits[stage] is not :plain }
 
   for stage in from..visits.size {
-    if visits[stage] is :full { return stage }
+    if visits[stage] is :plain { return stage }
   }
 
   visits.size

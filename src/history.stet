@@ -50,7 +50,7 @@ pub fn combine(record: Record) -> Plant {
   }
 
   claim if succeeds {
-    result.visits[0] is :full and every stage, date in result.dates {
+    result.visits[0] is :plain and every stage, date in result.dates {
       record.headings.get(date)?.visit == result.visits[stage]
     }
   }
@@ -95,12 +95,12 @@ pub fn combine(record: Record) -> Plant {
 fn visits_on(dates: [Date], record: Record) -> List<Visit> {
   claim if succeeds {
     result.size == dates.size
-      and (result.is_empty() or result[0] is :full)
+      and (result.is_empty() or result[0] is :plain)
       and every stage, date in dates { record.headings.get(date)?.visit == result[stage] }
   }
 
   headings = dates.map(date => record.heading_of(date))
-  if headings.first() is some(first) and first.visit is not :full {
+  if headings.first() is some(first) and first.visit is not :plain {
     fail refusals.short_first_date(first, dates[0], record.name)
   }
 

@@ -119,14 +119,14 @@ pub fn Model.notes(self, seed: u32) -> Text {
 pub fn Model.complete_notes(self, seed: u32?, dates: Size = date_count) -> Text {
   var rng = random.new(seed else 0), notes = "plant A\nleaves {@leaves}\n"
   for date in 0..dates {
-    is_full = date == 0 or seed is none or rng.below(5) == 0
-    notes.add("date 2027-03-0{date + 1}{if is_full { "" } else { " changes" }}\n")
+    is_plain = date == 0 or seed is none or rng.below(5) == 0
+    notes.add("date 2027-03-0{date + 1}{if is_plain { "" } else { " changes" }}\n")
     for at, organ in @organs {
       is_wordy = rng.below(4) == 0
       kind = @kind(at, date) else continue
       if @is_standing(at, date) {
-        if is_full or is_wordy or @needs_listing(at, date) { notes.add(@listing(at, kind)) }
-      } else if not is_full and @is_standing(at, date - 1) {
+        if is_plain or is_wordy or @needs_listing(at, date) { notes.add(@listing(at, kind)) }
+      } else if not is_plain and @is_standing(at, date - 1) {
         is_alone = organ.parent.map(parent => @is_standing(parent, date)) else true
         if is_alone or is_wordy { notes.add("shed: o{at}\n") }
       }

@@ -6,9 +6,10 @@ import ./lines
 pub type Kind = stem | leaf | bud | flower
 pub type Arrangement = alternate | paired
 
-// How much a date's list covers. Under a plain date it's full. Under `changes`, the whole plant was
-// looked at and what differs is listed. Under `partial`, only what's listed was looked at.
-pub type Visit = full | changes | partial
+// How much a date's list covers. A plain date has no word after it, and lists all that was seen.
+// Under `changes`, the whole plant was looked at and what differs is listed. Under `partial`, only
+// what's listed was looked at. Those two are the short dates.
+pub type Visit = plain | changes | partial
 
 pub type Loss = shed | cut
 
@@ -129,7 +130,7 @@ fn Record.add_heading(edit self, text: Str, source: Source) -> Date {
   date = Date.parse(digits)
     else fail Mistake { source, message: "expected a date such as 2027-03-01" }
   visit: Visit = match word {
-    none => :full
+    none => :plain
     some("changes") => :changes
     some("partial") => :partial
     some(other) => fail Mistake {

@@ -68,7 +68,7 @@ test "a wrong heading is refused with its line" {
 }
 
 test "a date may be short, and may be headed again in the same way" {
-  (word, visit) = each(("", Visit.full), (" changes", Visit.changes), (" partial", Visit.partial))
+  (word, visit) = each(("", Visit.plain), (" changes", Visit.changes), (" partial", Visit.partial))
   record = read("plant A\ndate 2027-03-08{word}\ndate 2027-03-08{word}").records.values()[0]
   expect record.headings.values() == [Heading { visit, source: Source { file: "n", line: 2 } }]
 }

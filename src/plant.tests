@@ -1,7 +1,7 @@
 import ./helpers { march, timeline_of }
 
 // Each organ is the position of its stem, and its timeline. Each letter of `visits` is a date: c
-// for changes, p for partial, and any other for a full list, as are the dates after the last
+// for changes, p for partial, and any other for a plain date, as are the dates after the last
 // letter.
 fn plant_of(organs: [(Size?, Str)], visits: Str = "") -> Plant {
   count = organs[0].1.size
@@ -22,7 +22,7 @@ fn plant_of(organs: [(Size?, Str)], visits: Str = "") -> Plant {
 table visit_of(letter: u8) -> Visit {
   'c'  => :changes
   'p'  => :partial
-  else => :full
+  else => :plain
 }
 
 fn Plant.statuses(self, organ: Size) -> Text {

@@ -205,8 +205,8 @@ test "with nothing overlooked, stopping at a date is like notes that end there" 
   last: Day,
 ) {
   made_up = model.make_up(seed, organ_count)
-  full = between(1, last, plant_from(made_up.complete_notes(none)))
+  plain = between(1, last, plant_from(made_up.complete_notes(none)))
   short = between(1, last, plant_from(made_up.complete_notes(seed)))
-  expect sheet.draw([short]) == sheet.draw([full])
-  expect sheet.draw([full]) == sheet.draw([plant_from(made_up.complete_notes(none, last))])
+  expect sheet.draw([short]) == sheet.draw([plain])
+  expect sheet.draw([plain]) == sheet.draw([plant_from(made_up.complete_notes(none, last))])
 }

@@ -59,7 +59,7 @@ test "on any dates and in any range, a seed is shown as a late plant is before i
   with_tool(() => {
     var seed = "plant B\nleaves paired\ndate 2027-03-02\n"
     for at, visit in visits {
-      seed.add("date 2027-03-0{at + 3} {if visit is :full { "" } else { visit.name }}\n")
+      seed.add("date 2027-03-0{at + 3} {if visit is :plain { "" } else { visit.name }}\n")
     }
 
     (first, last) = (min(days.0, days.1), max(days.0, days.1))

@@ -96,13 +96,13 @@ test "short dates go by the calendar, across files" with scenarios {
 
 type OrganCount = Int where 1 <= it <= 12
 
-test "with nothing overlooked, lists of changes give the same picture and table as full ones" (
+test "with nothing overlooked, dates of changes give the same picture and table as plain ones" (
   seed: u32,
   organ_count: OrganCount,
 ) {
   made_up = model.make_up(seed, organ_count)
-  full = plant_from(made_up.complete_notes(none))
+  plain = plant_from(made_up.complete_notes(none))
   short = plant_from(made_up.complete_notes(seed))
-  expect census.write([short]) == census.write([full])
-  expect sheet.draw([short]) == sheet.draw([full])
+  expect census.write([short]) == census.write([plain])
+  expect sheet.draw([short]) == sheet.draw([plain])
 }

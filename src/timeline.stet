@@ -27,15 +27,15 @@ pub fn Timeline.known_until(self) -> Size {
   last + 1
 }
 
-// The organ is listed at this stage, or else at an earlier one with no full list after it.
+// The organ is listed at this stage, or else at an earlier one with no plain date after it.
 pub spec fn Timeline.is_listed_lately(self, stage: Int, visits: [Visit]) -> Bool {
   any at in 0..stage + 1 {
-    @stages[at] is :listed(_) and every later in at + 1..stage + 1 { visits[later] is not :full }
+    @stages[at] is :listed(_) and every later in at + 1..stage + 1 { visits[later] is not :plain }
   }
 }
 
 // Returns whether an organ that's standing was seen. A list of changes vouches for what's left off,
-// but not for what the last full list had already missed.
+// but not for what the last plain date had already missed.
 pub fn Timeline.is_seen(self, stage: Size, visits: [Visit]) -> Bool {
   require stage < @stages.size, visits.size == @stages.size
 
@@ -49,7 +49,7 @@ pub fn Timeline.is_seen(self, stage: Size, visits: [Visit]) -> Bool {
   if visits[stage] is not :changes { return @stages[stage] is :listed(_) }
   for at in reverse 0..stage + 1 {
     if @stages[at] is :listed(_) { return true }
-    if visits[at] is :full { return false }
+    if visits[at] is :plain { return false }
   }
 
   false

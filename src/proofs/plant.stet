@@ -33,7 +33,7 @@ pub proof fn losses_are_as_noted(plant: Plant, organ: Size, stage: Size) {
 
   claim if plant.is_newly_lost(organ, stage) {
     (plant.status(organ, stage) is :cut) == (taken(plant, organ, stage) == :cut)
-      and (plant.visits[stage] is :full or taken(plant, organ, stage) is not none)
+      and (plant.visits[stage] is :plain or taken(plant, organ, stage) is not none)
   }
 
   if plant.organs[organ].base is some(base) {
@@ -46,7 +46,7 @@ pub proof fn losses_are_as_noted(plant: Plant, organ: Size, stage: Size) {
 // on an earlier date, and isn't on this one or any later.
 pub proof fn plain_lists_decide_alone(plant: Plant, organ: Size, stage: Size) {
   require organ < plant.organs.size, stage < plant.dates.size
-  require every visit in plant.visits { visit is :full }
+  require every visit in plant.visits { visit is :plain }
   require every noted in plant.noted_endings { noted is none }
   decreases plant.organs.size - organ
 
