@@ -1,5 +1,5 @@
 import ./helpers { between, one_date_plant, plant_from }
-import ./model { Day }
+import ./model { Day, UpTo30 }
 import ./sheet
 import ./viewer { panels_of }
 
@@ -61,11 +61,9 @@ fn caption_of(row: [Text]) -> Text {
   "{name}: {noun} on {stem} {joint}, {mark}"
 }
 
-type OrganCount = Int where 1 <= it <= 30
-
 test "the table and the picture agree on every organ, glow and tally" (
   seed: u32,
-  organ_count: OrganCount,
+  organ_count: UpTo30,
   is_short: Bool,
 ) {
   subject = plant_from(model.make_up(seed, organ_count, is_short).notes(seed))
@@ -89,7 +87,7 @@ test "the table and the picture agree on every organ, glow and tally" (
 
 test "a range has the whole table's rows for its dates, and no others" (
   seed: u32,
-  organ_count: OrganCount,
+  organ_count: UpTo30,
   is_short: Bool,
   days: (Day, Day),
 ) {

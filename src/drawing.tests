@@ -2,7 +2,7 @@
 import vectors { vec2 }
 import ./canopy { least_rise, spacing }
 import ./helpers { between, one_date_plant, plant_from }
-import ./model { Day }
+import ./model { Day, UpTo60 }
 import ./sheet
 import ./viewer { Spot, panels_of }
 
@@ -49,16 +49,14 @@ fn expect_clear(subject: Plant) {
   }
 }
 
-type OrganCount = Int where 1 <= it <= 60
-
-test "no shoot crosses another or runs through its organs" (seed: u32, organ_count: OrganCount) {
+test "no shoot crosses another or runs through its organs" (seed: u32, organ_count: UpTo60) {
   set_time_limit(120s)
   expect_clear(plant_from(model.make_up(seed, organ_count).notes(seed)))
 }
 
 test "a plant that's laid out for just its early dates stays clear" (
   seed: u32,
-  organ_count: OrganCount,
+  organ_count: UpTo60,
   last: Day,
 ) {
   set_time_limit(120s)
@@ -161,7 +159,7 @@ test "two buds that will be a narrow fork don't look like one" {
   expect (middle(buds[0]) - middle(buds[1])).length() >= bud_width
 }
 
-test "no organ or loss mark hides another" (seed: u32, organ_count: OrganCount, is_short: Bool) {
+test "no organ or loss mark hides another" (seed: u32, organ_count: UpTo60, is_short: Bool) {
   set_time_limit(120s)
   for panel in panels_of(sheet.draw([
     plant_from(model.make_up(seed, organ_count, is_short).notes(seed)),

@@ -1,7 +1,7 @@
 import server/scenarios { CommandResult, run_command }
 import ./command { with_tool }
 import ./helpers { plant_from }
-import ./model { date_count }
+import ./model { UpTo12, date_count }
 import ./soil_lines { expect_soil_lines_checked }
 
 // What follows begins on line 8.
@@ -176,11 +176,9 @@ test "a stem that's known from what's on it can't be first listed as it's lost" 
     == "n:10: U can't be listed for 2027-03-08: it was cut on 2027-03-08, at n:11"
 }
 
-type OrganCount = Int where 1 <= it <= 12
-
 test "any one more loss line is accepted, needs a `soil:` line, or is named in the refusal" (
   seed: u32,
-  organ_count: OrganCount,
+  organ_count: UpTo12,
 ) {
   made_up = model.make_up(seed, organ_count, is_short: true)
   notes = made_up.notes(seed)

@@ -6,6 +6,12 @@ pub const date_count = 5
 // A made-up plant has a date on each of these days of March.
 pub type Day = Int where 1 <= it <= date_count
 
+// How many organs a test's made-up plants may have. A test that's quick, or that needs a crowded
+// plant to find anything, takes a larger bound.
+pub type UpTo12 = Int where 1 <= it <= 12
+pub type UpTo30 = Int where 1 <= it <= 30
+pub type UpTo60 = Int where 1 <= it <= 60
+
 // The main stem is the first organ, and has no parent.
 pub data Organ {
   parent: Size?,

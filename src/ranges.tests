@@ -3,7 +3,7 @@
 import server/scenarios { CommandResult, read_file, run_command, write_file }
 import ./command { pea, refusal, week_1, week_2, with_tool }
 import ./helpers { between, plant_from }
-import ./model { Day }
+import ./model { Day, UpTo12 }
 import ./sheet
 import ./viewer
 
@@ -197,11 +197,9 @@ test "--until saves just the panels and the numbered lines up to then" with scen
   })
 }
 
-type OrganCount = Int where 1 <= it <= 12
-
 test "with nothing overlooked, stopping at a date is like notes that end there" (
   seed: u32,
-  organ_count: OrganCount,
+  organ_count: UpTo12,
   last: Day,
 ) {
   made_up = model.make_up(seed, organ_count)

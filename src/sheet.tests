@@ -1,6 +1,6 @@
 import vectors { vec2 }
 import ./helpers { between, one_date_plant, plant_from }
-import ./model { Day, date_count }
+import ./model { Day, UpTo30, date_count }
 import ./viewer { Panel, panels_of }
 
 const four_weeks = """
@@ -139,11 +139,9 @@ test "the picture has a key, and numbers each of the main stem's joints once" {
   ) == [1, 1, 1, 1, 1, 1, 0]
 }
 
-type OrganCount = Int where 1 <= it <= 30
-
 test "every mark and tally matches a model of the spec" (
   seed: u32,
-  organ_count: OrganCount,
+  organ_count: UpTo30,
   is_short: Bool,
 ) {
   made_up = model.make_up(seed, organ_count, is_short)
@@ -170,11 +168,7 @@ test "every mark and tally matches a model of the spec" (
 // Returns a stem's line without the tip, which moves on as the stem grows.
 fn internodes(stem: viewer.Drawn) -> Str { stem.path.cut('L').0 }
 
-test "no organ moves or turns from date to date" (
-  seed: u32,
-  organ_count: OrganCount,
-  is_short: Bool,
-) {
+test "no organ moves or turns from date to date" (seed: u32, organ_count: UpTo30, is_short: Bool) {
   panels = panels_of(draw([plant_from(model.make_up(seed, organ_count, is_short).notes(seed))]))
   for date in 1..date_count {
     for before in panels[date - 1].organs {
@@ -193,7 +187,7 @@ test "no organ moves or turns from date to date" (
 // The picture's numbers are rounded to a tenth of a pixel, which the limits here allow for.
 test "a shoot grows the way that its bud pointed, and a loss mark is where its organ was" (
   seed: u32,
-  organ_count: OrganCount,
+  organ_count: UpTo30,
   is_short: Bool,
 ) {
   panels = panels_of(draw([plant_from(model.make_up(seed, organ_count, is_short).notes(seed))]))
@@ -210,7 +204,7 @@ test "a shoot grows the way that its bud pointed, and a loss mark is where its o
   }
 }
 
-test "a plant stands at the same spot in each of its panels" (seed: u32, organ_count: OrganCount) {
+test "a plant stands at the same spot in each of its panels" (seed: u32, organ_count: UpTo30) {
   panels = panels_of(draw([plant_from(model.make_up(seed, organ_count).notes(seed))]))
   step = vec2(panels[1].foot.x - panels[0].foot.x, 0.0)
   for date in 1..date_count {
@@ -221,7 +215,7 @@ test "a plant stands at the same spot in each of its panels" (seed: u32, organ_c
 
 test "each organ has its kind's outline, its order's color, and its own glow" (
   seed: u32,
-  organ_count: OrganCount,
+  organ_count: UpTo30,
   is_short: Bool,
 ) {
   made_up = model.make_up(seed, organ_count, is_short)
@@ -248,7 +242,7 @@ test "each organ has its kind's outline, its order's color, and its own glow" (
 
 test "organs are on their own stems, in the recorded order" (
   seed: u32,
-  organ_count: OrganCount,
+  organ_count: UpTo30,
   is_short: Bool,
 ) {
   made_up = model.make_up(seed, organ_count, is_short)
@@ -270,8 +264,8 @@ test "organs are on their own stems, in the recorded order" (
 
 test "stages go across and plants go down, apart and inside the picture" (
   seed: u32,
-  first_count: OrganCount,
-  second_count: OrganCount,
+  first_count: UpTo30,
+  second_count: UpTo30,
 ) {
   svg = draw(
     [first_count, second_count].map(count => plant_from(model.make_up(seed, count).notes(seed)))
@@ -295,7 +289,7 @@ test "stages go across and plants go down, apart and inside the picture" (
 
 test "an organ's caption gives its own stem and joint" (
   seed: u32,
-  organ_count: OrganCount,
+  organ_count: UpTo30,
   is_short: Bool,
 ) {
   made_up = model.make_up(seed, organ_count, is_short)
@@ -309,7 +303,7 @@ test "an organ's caption gives its own stem and joint" (
   }
 }
 
-test "a stem has a dot at each joint" (seed: u32, organ_count: OrganCount) {
+test "a stem has a dot at each joint" (seed: u32, organ_count: UpTo30) {
   for panel in panels_of(draw([plant_from(model.make_up(seed, organ_count).notes(seed))])) {
     for stem in panel.organs {
       curves = stem.internodes()
@@ -336,7 +330,7 @@ test "a break in a stem that bows doesn't miss it" {
 }
 
 // Its place is rounded to whole pixels.
-test "each break is in the middle of its internode" (seed: u32, organ_count: OrganCount) {
+test "each break is in the middle of its internode" (seed: u32, organ_count: UpTo30) {
   expect break_offsets(seed, organ_count).all(offset => offset < 1.5)
 }
 
@@ -403,7 +397,7 @@ fn size_of(svg: Str) -> (F64, F64) {
 
 test "starting later only takes panels away, and closes up the row" (
   seed: u32,
-  organ_count: OrganCount,
+  organ_count: UpTo30,
   is_short: Bool,
   first: Day,
 ) {
@@ -438,7 +432,7 @@ test "a plant that only comes up after the range has bare soil, and no numbered 
 
 test "a range has each of its dates once and in order, marked as in the whole season" (
   seed: u32,
-  organ_count: OrganCount,
+  organ_count: UpTo30,
   is_short: Bool,
   days: (Day, Day),
 ) {
@@ -460,7 +454,7 @@ test "a range has each of its dates once and in order, marked as in the whole se
 
 test "the numbered lines stop at the highest joint that has borne anything by then" (
   seed: u32,
-  organ_count: OrganCount,
+  organ_count: UpTo30,
   is_short: Bool,
   last: Day,
 ) {

@@ -3,7 +3,7 @@ import server/scenarios { CommandResult, run_command, write_file }
 import ./census
 import ./command { with_tool }
 import ./helpers { plant_from }
-import ./model
+import ./model { UpTo12 }
 import ./sheet
 
 test "a list of changes keeps what it leaves off, and a shed line takes a leaf" with scenarios {
@@ -94,11 +94,9 @@ test "short dates go by the calendar, across files" with scenarios {
   })
 }
 
-type OrganCount = Int where 1 <= it <= 12
-
 test "with nothing overlooked, dates of changes give the same picture and table as plain ones" (
   seed: u32,
-  organ_count: OrganCount,
+  organ_count: UpTo12,
 ) {
   made_up = model.make_up(seed, organ_count)
   plain = plant_from(made_up.complete_notes(none))

@@ -1,7 +1,7 @@
 import server/scenarios { CommandResult, run_command, write_file }
 import ./command { refusal, with_tool }
 import ./helpers { plant_from }
-import ./model { Model }
+import ./model { Model, UpTo12 }
 
 // What follows begins on line 7.
 const two_leaves = """
@@ -102,11 +102,9 @@ pub fn expect_soil_lines_checked(made_up: Model, notes: Str) {
   expect made_up.date_needing_soil() is none
 }
 
-type OrganCount = Int where 1 <= it <= 12
-
 test "notes are refused at each date that needs a `soil:` line, until none does" (
   seed: u32,
-  organ_count: OrganCount,
+  organ_count: UpTo12,
   is_short: Bool,
 ) {
   var made_up = model.draft(seed, organ_count, is_short)

@@ -3,7 +3,7 @@ import html
 import ./drawing
 import ./helpers { one_date_plant, plant_from }
 import ./legend
-import ./model
+import ./model { UpTo12 }
 import ./sheet
 
 // The classes of an element and of those that it's inside, from the outermost in.
@@ -80,11 +80,9 @@ test "the thick stretch of an unobserved stem is dashed too" {
   expect look(thick) == "strong dashed"
 }
 
-type OrganCount = Int where 1 <= it <= 12
-
 test "all of an organ is dashed just when it's unobserved, and faded just when it's lost" (
   seed: u32,
-  organ_count: OrganCount,
+  organ_count: UpTo12,
   is_short: Bool,
 ) {
   for part in parts_of(sheet.draw([
