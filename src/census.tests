@@ -1,4 +1,4 @@
-import ./helpers { between, one_date_plant, plant_from }
+import ./helpers { between, made_up_plant, one_date_plant, plant_from }
 import ./model { Day, UpTo30 }
 import ./sheet
 import ./viewer { panels_of }
@@ -66,7 +66,7 @@ test "the table and the picture agree on every organ, glow and tally" (
   organ_count: UpTo30,
   is_short: Bool,
 ) {
-  subject = plant_from(model.make_up(seed, organ_count, is_short).notes(seed))
+  subject = made_up_plant(seed, organ_count, is_short)
   all = rows_of(subject)
   expect all.map(row => (row[0], row[2])).is_sorted()
   for stage, panel in panels_of(sheet.draw([subject])) {
@@ -92,7 +92,7 @@ test "a range has the whole table's rows for its dates, and no others" (
   days: (Day, Day),
 ) {
   (first, last) = (min(days.0, days.1), max(days.0, days.1))
-  subject = plant_from(model.make_up(seed, organ_count, is_short).notes(seed))
+  subject = made_up_plant(seed, organ_count, is_short)
   expect rows_of(between(first, last, subject))
     == rows_of(subject).filter(row => "2027-03-0{first}" <= row[0] <= "2027-03-0{last}")
 }

@@ -1,7 +1,7 @@
 // These tests measure the curves that are drawn, and not the straight lines that the proofs cover.
 import vectors { vec2 }
 import ./canopy { least_rise, spacing }
-import ./helpers { between, one_date_plant, plant_from }
+import ./helpers { between, made_up_plant, one_date_plant }
 import ./model { Day, UpTo60 }
 import ./sheet
 import ./viewer { Spot, panels_of }
@@ -51,7 +51,7 @@ fn expect_clear(subject: Plant) {
 
 test "no shoot crosses another or runs through its organs" (seed: u32, organ_count: UpTo60) {
   set_time_limit(120s)
-  expect_clear(plant_from(model.make_up(seed, organ_count).notes(seed)))
+  expect_clear(made_up_plant(seed, organ_count))
 }
 
 test "a plant that's laid out for just its early dates stays clear" (
@@ -60,7 +60,7 @@ test "a plant that's laid out for just its early dates stays clear" (
   last: Day,
 ) {
   set_time_limit(120s)
-  expect_clear(between(1, last, plant_from(model.make_up(seed, organ_count).notes(seed))))
+  expect_clear(between(1, last, made_up_plant(seed, organ_count)))
 }
 
 test "a plant that forks both ways at every joint stays clear" {
@@ -78,13 +78,13 @@ test "a plant that forks both ways at every joint stays clear" {
 // Seed 114 has a narrow fork, where a stem's curve once swung across its own shoot.
 test "plants with hundreds of organs stay clear" {
   seed = u32(each(110..120))
-  expect_clear(plant_from(model.make_up(seed, 100 + 2 * seed).notes(seed)))
+  expect_clear(made_up_plant(seed, 100 + 2 * seed))
 }
 
 // A stem's edge once came within a flower's reach in these.
 test "a stem that leans out and then turns back stays clear" {
   (seed, organ_count) = each((u32(1), 51), (u32(107), 127), (u32(2608), 78))
-  expect_clear(plant_from(model.make_up(seed, organ_count).notes(seed)))
+  expect_clear(made_up_plant(seed, organ_count))
 }
 
 // Returns an internode that starts at (x, 0) and rises as little as it may, for each of the most
@@ -161,9 +161,7 @@ test "two buds that will be a narrow fork don't look like one" {
 
 test "no organ or loss mark hides another" (seed: u32, organ_count: UpTo60, is_short: Bool) {
   set_time_limit(120s)
-  for panel in panels_of(sheet.draw([
-    plant_from(model.make_up(seed, organ_count, is_short).notes(seed)),
-  ])) {
+  for panel in panels_of(sheet.draw([made_up_plant(seed, organ_count, is_short)])) {
     middles = panel.organs.map(organ => middle(organ))
     for at, spot in middles {
       expect middles[..at].all(other => (other - spot).length() >= bud_width)

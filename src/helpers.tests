@@ -1,6 +1,7 @@
 // Short ways for tests to write dates, timelines and plants.
 import time { Date }
 import ./history
+import ./model
 import ./notes { Notes }
 import ./period { Period }
 import ./plant { Plant }
@@ -27,6 +28,11 @@ pub fn plant_from(text: Str) -> Plant {
   var all = Notes {}
   all.read("n", text)
   history.combine(all.records.values()[0])
+}
+
+// Returns the plant that the program makes of a made-up model's notes.
+pub fn made_up_plant(seed: u32, organ_count: Size, is_short: Bool = false) -> Plant {
+  plant_from(model.make_up(seed, organ_count, is_short).notes(seed))
 }
 
 pub fn one_date_plant(leaves: Str, lists: Str) -> Plant {

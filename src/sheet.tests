@@ -1,5 +1,5 @@
 import vectors { vec2 }
-import ./helpers { between, one_date_plant, plant_from }
+import ./helpers { between, made_up_plant, one_date_plant, plant_from }
 import ./model { Day, UpTo30, date_count }
 import ./viewer { Panel, panels_of }
 
@@ -169,7 +169,7 @@ test "every mark and tally matches a model of the spec" (
 fn internodes(stem: viewer.Drawn) -> Str { stem.path.cut('L').0 }
 
 test "no organ moves or turns from date to date" (seed: u32, organ_count: UpTo30, is_short: Bool) {
-  panels = panels_of(draw([plant_from(model.make_up(seed, organ_count, is_short).notes(seed))]))
+  panels = panels_of(draw([made_up_plant(seed, organ_count, is_short)]))
   for date in 1..date_count {
     for before in panels[date - 1].organs {
       after = panels[date].organ(before.name()) else continue
@@ -190,7 +190,7 @@ test "a shoot grows the way that its bud pointed, and a loss mark is where its o
   organ_count: UpTo30,
   is_short: Bool,
 ) {
-  panels = panels_of(draw([plant_from(model.make_up(seed, organ_count, is_short).notes(seed))]))
+  panels = panels_of(draw([made_up_plant(seed, organ_count, is_short)]))
   for at in 0..organ_count {
     dates = panels.filter_map(panel => panel.organ("o{at}"))
     (x, y) = dates[0].base() else panic("an organ begins as a loss mark")
@@ -205,7 +205,7 @@ test "a shoot grows the way that its bud pointed, and a loss mark is where its o
 }
 
 test "a plant stands at the same spot in each of its panels" (seed: u32, organ_count: UpTo30) {
-  panels = panels_of(draw([plant_from(model.make_up(seed, organ_count).notes(seed))]))
+  panels = panels_of(draw([made_up_plant(seed, organ_count)]))
   step = vec2(panels[1].foot.x - panels[0].foot.x, 0.0)
   for date in 1..date_count {
     expect panels[date].foot - panels[date - 1].foot == step
@@ -267,9 +267,7 @@ test "stages go across and plants go down, apart and inside the picture" (
   first_count: UpTo30,
   second_count: UpTo30,
 ) {
-  svg = draw(
-    [first_count, second_count].map(count => plant_from(model.make_up(seed, count).notes(seed)))
-  )
+  svg = draw([first_count, second_count].map(count => made_up_plant(seed, count)))
   [width, height, ..] = viewer.numbers_in(svg.cut_text("width=").1 else "") else panic("no size")
   panels = panels_of(svg)
   reach = F64(organ_reach)
@@ -304,7 +302,7 @@ test "an organ's caption gives its own stem and joint" (
 }
 
 test "a stem has a dot at each joint" (seed: u32, organ_count: UpTo30) {
-  for panel in panels_of(draw([plant_from(model.make_up(seed, organ_count).notes(seed))])) {
+  for panel in panels_of(draw([made_up_plant(seed, organ_count)])) {
     for stem in panel.organs {
       curves = stem.internodes()
       expect stem.spots_of("joint") == curves.map(curve => curve[curve.size - 1])
@@ -314,7 +312,7 @@ test "a stem has a dot at each joint" (seed: u32, organ_count: UpTo30) {
 
 // Returns how far each break is from the middle of the nearest internode of its stem.
 fn break_offsets(seed: u32, organ_count: Size) -> List<F64> {
-  panels = panels_of(draw([plant_from(model.make_up(seed, organ_count).notes(seed))]))
+  panels = panels_of(draw([made_up_plant(seed, organ_count)]))
   panels.flat_map(panel => panel.organs).flat_map(stem => {
     stem.spots_of("gap").map(gap => {
       offsets = stem.internodes().map(curve => (curve[curve.size / 2] - gap).length())
@@ -401,7 +399,7 @@ test "starting later only takes panels away, and closes up the row" (
   is_short: Bool,
   first: Day,
 ) {
-  subject = plant_from(model.make_up(seed, organ_count, is_short).notes(seed))
+  subject = made_up_plant(seed, organ_count, is_short)
   whole = draw([subject])
   later = draw([between(first, 31, subject)])
   all = panels_of(whole)

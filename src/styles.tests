@@ -1,7 +1,7 @@
 // Other tests know an organ's mark by its class. These work out what the style sheet makes of that.
 import html
 import ./drawing
-import ./helpers { one_date_plant, plant_from }
+import ./helpers { made_up_plant, one_date_plant }
 import ./legend
 import ./model { UpTo12 }
 import ./sheet
@@ -85,9 +85,7 @@ test "all of an organ is dashed just when it's unobserved, and faded just when i
   organ_count: UpTo12,
   is_short: Bool,
 ) {
-  for part in parts_of(sheet.draw([
-    plant_from(model.make_up(seed, organ_count, is_short).notes(seed)),
-  ])) {
+  for part in parts_of(sheet.draw([made_up_plant(seed, organ_count, is_short)])) {
     expect look(part)
       == if part.any(classes => classes.has("unobserved")) {
         "strong dashed"
