@@ -30,6 +30,12 @@ pub fn plant_from(text: Str) -> Plant {
   history.combine(all.records.values()[0])
 }
 
+// Returns the line and the message that these notes are refused with, or "accepted".
+pub fn verdict(text: Str) -> Text {
+  _ = plant_from(text) catch e { return "{e.source}: {e.message}" }
+  "accepted"
+}
+
 // Returns the plant that the program makes of a made-up model's notes.
 pub fn made_up_plant(seed: u32, organ_count: Size, is_short: Bool = false) -> Plant {
   plant_from(model.make_up(seed, organ_count, is_short).notes(seed))

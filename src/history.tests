@@ -1,16 +1,11 @@
 // These tests go through `combine`, so they also cover its steps in sightings.stet and tree.stet.
-import ./helpers { march, plant_from, timeline_of }
+import ./helpers { march, plant_from, timeline_of, verdict }
 import ./notes { Kind }
 import ./plant { Base, Organ }
 
 // The lists begin on line 5.
 const heading = "plant A\nleaves alternate\ndate 2027-03-01\nsoil: stem main\n"
 const next_week = "date 2027-03-08"
-
-fn complaint(text: Str) -> Text {
-  _ = plant_from(text) catch e { return "{e.source}: {e.message}" }
-  "accepted"
-}
 
 test "lists are combined by date, in whatever order the dates and the lines come" {
   combined = plant_from("""
@@ -37,40 +32,38 @@ test "lists are combined by date, in whatever order the dates and the lines come
 }
 
 test "a plant needs its leaf arrangement and one main stem" {
-  expect complaint("plant A") == "n:1: A needs `leaves alternate` or `leaves paired`"
-  expect complaint("plant A\nleaves paired")
-    == "n:1: A needs a main stem, such as `soil: stem main`"
-  expect complaint("{heading}soil: stem S") == "n:5: S can't be in the soil as well as main"
-  expect complaint(heading.replace("stem", "leaf"))
+  expect verdict("plant A") == "n:1: A needs `leaves alternate` or `leaves paired`"
+  expect verdict("plant A\nleaves paired") == "n:1: A needs a main stem, such as `soil: stem main`"
+  expect verdict("{heading}soil: stem S") == "n:5: S can't be in the soil as well as main"
+  expect verdict(heading.replace("stem", "leaf"))
     == "n:4: main is in the soil, so it has to be a stem"
 }
 
 test "a seed needs its leaves, a plain first date, and nothing under its dates" {
   seed = "plant A\nleaves paired\ndate 2027-03-01"
-  expect complaint(seed) == "accepted"
-  expect complaint("plant A\ndate 2027-03-01")
-    == "n:1: A needs `leaves alternate` or `leaves paired`"
-  expect complaint("{seed} changes")
+  expect verdict(seed) == "accepted"
+  expect verdict("plant A\ndate 2027-03-01") == "n:1: A needs `leaves alternate` or `leaves paired`"
+  expect verdict("{seed} changes")
     == "n:3: 2027-03-01 is the earliest date of A, so it can't be `changes`"
 
   line = each("main 1: leaf L", "shed: L", "cut: main")
-  expect complaint("{seed}\n{next_week}\n{line}")
+  expect verdict("{seed}\n{next_week}\n{line}")
     == "n:1: A needs a main stem, such as `soil: stem main`"
 }
 
 test "a plant's earliest date can't be short, wherever it's written" {
   word = each("changes", "partial")
-  expect complaint("{heading}date 2027-02-01 {word}")
+  expect verdict("{heading}date 2027-02-01 {word}")
     == "n:5: 2027-02-01 is the earliest date of A, so it can't be `{word}`"
-  expect complaint("plant A\n{next_week} {word}\n{heading}") == "accepted"
+  expect verdict("plant A\n{next_week} {word}\n{heading}") == "accepted"
 }
 
 test "an organ is listed once a date, and never moves" {
-  expect complaint("{heading}main 1: leaf L\nmain 2: leaf L")
+  expect verdict("{heading}main 1: leaf L\nmain 2: leaf L")
     == "n:6: L is already listed for 2027-03-01, at n:5"
 
   site = each("main 2", "other 1", "soil")
-  expect complaint("{heading}main 1: leaf L\n{next_week}\n{site}: leaf L")
+  expect verdict("{heading}main 1: leaf L\n{next_week}\n{site}: leaf L")
     == "n:7: L can't move: it's on main 1 at n:5"
 }
 
@@ -78,26 +71,26 @@ test "only a bud changes its kind, and never into a leaf" {
   from = each(Kind.all).name
   to = each(Kind.all).name
   is_allowed = from == to or (from == "bud" and to != "leaf")
-  expect complaint("{heading}main 1: {from} X\n{next_week}\nmain 1: {to} X")
+  expect verdict("{heading}main 1: {from} X\n{next_week}\nmain 1: {to} X")
     == if is_allowed { "accepted" } else { "n:7: X can't become a {to}: it's a {from} at n:5" }
 }
 
 test "every organ has to lead back to the soil" {
-  expect complaint("{heading}mian 1: leaf L") == "n:5: L is on mian, which is never listed"
+  expect verdict("{heading}mian 1: leaf L") == "n:5: L is on mian, which is never listed"
 
   lines = each("S 1: stem S", "T 1: stem S\nS 1: stem T")
-  expect complaint("{heading}{lines}")
+  expect verdict("{heading}{lines}")
     == "n:5: S doesn't lead back to the soil, as the stems below it form a loop"
 }
 
 test "only a stem bears organs" {
-  expect complaint("{heading}main 1: leaf X\n{next_week}\nX 1: leaf L")
+  expect verdict("{heading}main 1: leaf X\n{next_week}\nX 1: leaf L")
     == "n:5: X is a leaf here, but L grows from it on 2027-03-08"
-  expect complaint("{heading}main 1: bud X\nX 1: leaf L")
+  expect verdict("{heading}main 1: bud X\nX 1: leaf L")
     == "n:5: X is a bud here, but L grows from it on 2027-03-01"
-  expect complaint("{heading}main 1: bud X\nS 1: leaf L\n{next_week}\nX 1: stem S")
+  expect verdict("{heading}main 1: bud X\nS 1: leaf L\n{next_week}\nX 1: stem S")
     == "n:5: X is a bud here, but S grows from it on 2027-03-01"
-  expect complaint("{heading}main 1: bud X\n{next_week}\nX 1: leaf L") == "accepted"
+  expect verdict("{heading}main 1: bud X\n{next_week}\nX 1: leaf L") == "accepted"
 }
 
 // With so few names and dates, made-up lines often meet.

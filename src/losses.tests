@@ -1,6 +1,6 @@
 import server/scenarios { CommandResult, run_command }
 import ./command { with_tool }
-import ./helpers { plant_from }
+import ./helpers { plant_from, verdict }
 import ./model { UpTo12, date_count }
 import ./soil_lines { expect_soil_lines_checked }
 
@@ -16,12 +16,7 @@ const first_week = """
 
   """
 
-fn verdict(notes: Str) -> Text {
-  _ = plant_from(notes) catch e { return "{e.source}: {e.message}" }
-  "accepted"
-}
-
-fn complaint(later: Str) -> Text { verdict("{first_week}{later}") }
+fn verdict_after_first_week(later: Str) -> Text { verdict("{first_week}{later}") }
 
 // Returns the statuses of main, S, T and L on each date after the first.
 fn statuses(later: Str) -> List<Text> {
@@ -141,38 +136,41 @@ test "a loss line keeps an organ that earlier dates left off" with scenarios {
 }
 
 test "an organ can't be lost before it's known" {
-  expect complaint("date 2027-03-08\nshed: l") == "n:9: l isn't known before 2027-03-08"
-  expect complaint("shed: L") == "n:8: L isn't known before 2027-03-01, as it's first listed at n:7"
-  expect complaint("date 2027-03-15\nS 2: bud B\ndate 2027-03-08\ncut: B")
+  expect verdict_after_first_week("date 2027-03-08\nshed: l")
+    == "n:9: l isn't known before 2027-03-08"
+  expect verdict_after_first_week("shed: L")
+    == "n:8: L isn't known before 2027-03-01, as it's first listed at n:7"
+  expect verdict_after_first_week("date 2027-03-15\nS 2: bud B\ndate 2027-03-08\ncut: B")
     == "n:11: B isn't known before 2027-03-08, as it's first listed at n:9"
 }
 
 test "an organ is lost once, and the later line by the calendar is refused" {
-  expect complaint("date 2027-03-08\nshed: L, L") == "n:9: L was already shed on 2027-03-08, at n:9"
-  expect complaint("date 2027-03-08\ncut: L\nshed: L")
+  expect verdict_after_first_week("date 2027-03-08\nshed: L, L")
+    == "n:9: L was already shed on 2027-03-08, at n:9"
+  expect verdict_after_first_week("date 2027-03-08\ncut: L\nshed: L")
     == "n:10: L was already cut on 2027-03-08, at n:9"
-  expect complaint("date 2027-03-15\nshed: L\ndate 2027-03-08\ncut: L")
+  expect verdict_after_first_week("date 2027-03-15\nshed: L\ndate 2027-03-08\ncut: L")
     == "n:9: L was already cut on 2027-03-08, at n:11"
-  expect complaint("date 2027-03-15\nshed: L\ndate 2027-03-08\ncut: S")
+  expect verdict_after_first_week("date 2027-03-15\nshed: L\ndate 2027-03-08\ncut: S")
     == "n:9: L went with S, which was cut on 2027-03-08, at n:11"
 }
 
 test "a lost organ can't be listed, even as another kind or at another joint" {
   listing = each("main 1: stem S", "main 1: bud S", "main 2: stem S")
   day = each("08", "15")
-  expect complaint("date 2027-03-08\ncut: S\ndate 2027-03-{day}\n{listing}")
+  expect verdict_after_first_week("date 2027-03-08\ncut: S\ndate 2027-03-{day}\n{listing}")
     == "n:11: S can't be listed for 2027-03-{day}: it was cut on 2027-03-08, at n:9"
 }
 
 test "nothing can be listed on a lost organ, however far up" {
   (listing, name) = each(("T 1: leaf L", "L"), ("T 2: bud B", "B"), ("L 1: bud B", "B"))
   day = each("08", "15")
-  expect complaint("date 2027-03-{day}\n{listing}\ndate 2027-03-08\nshed: S")
+  expect verdict_after_first_week("date 2027-03-{day}\n{listing}\ndate 2027-03-08\nshed: S")
     == "n:9: {name} can't be listed for 2027-03-{day}: it's on S, which was shed on 2027-03-08, at n:11"
 }
 
 test "a stem that's known from what's on it can't be first listed as it's lost" {
-  expect complaint("U 1: leaf M\ndate 2027-03-08\nmain 2: stem U\ncut: U")
+  expect verdict_after_first_week("U 1: leaf M\ndate 2027-03-08\nmain 2: stem U\ncut: U")
     == "n:10: U can't be listed for 2027-03-08: it was cut on 2027-03-08, at n:11"
 }
 

@@ -1,16 +1,11 @@
 import random
-import ./helpers { march }
+import ./helpers { march, verdict }
 import ./model
 
 fn read(text: Str) -> Notes {
   var notes = Notes {}
   notes.read("n", text)
   notes
-}
-
-fn complaint(text: Str) -> Text {
-  _ = read(text) catch mistake { return "{mistake.source}: {mistake.message}" }
-  "accepted"
 }
 
 const heading = "plant A\ndate 2027-03-01\n"
@@ -54,16 +49,15 @@ test "a comment doesn't swallow the lines after a carriage return" {
 }
 
 test "a date doesn't carry over to the next plant" {
-  expect complaint("{heading}plant B\nsoil: stem main") == "n:4: expected `date YYYY-MM-DD` first"
+  expect verdict("{heading}plant B\nsoil: stem main") == "n:4: expected `date YYYY-MM-DD` first"
 }
 
 test "a wrong heading is refused with its line" {
-  expect complaint("\nleaves paired") == "n:2: expected `plant NAME` first"
-  expect complaint("plant ") == "n:1: the plant needs a name"
-  expect complaint("plant A\ndate 2027-02-30") == "n:2: expected a date such as 2027-03-01"
-  expect complaint("plant A\nleaves whorled")
-    == "n:2: expected `leaves alternate` or `leaves paired`"
-  expect complaint("plant A\nleaves paired\nleaves paired\nleaves alternate")
+  expect verdict("\nleaves paired") == "n:2: expected `plant NAME` first"
+  expect verdict("plant ") == "n:1: the plant needs a name"
+  expect verdict("plant A\ndate 2027-02-30") == "n:2: expected a date such as 2027-03-01"
+  expect verdict("plant A\nleaves whorled") == "n:2: expected `leaves alternate` or `leaves paired`"
+  expect verdict("plant A\nleaves paired\nleaves paired\nleaves alternate")
     == "n:4: the leaves of A were already said to be paired"
 }
 
@@ -75,33 +69,33 @@ test "a date may be short, and may be headed again in the same way" {
 
 test "any other word after a date is refused" {
   word = each("full", "plain", "Partial", "change", "changes partial", "# midweek")
-  expect complaint("plant A\ndate 2027-03-08 {word}")
+  expect verdict("plant A\ndate 2027-03-08 {word}")
     == "n:2: expected `changes`, `partial` or nothing after the date, not `{word}`"
 }
 
 test "one plant's date can't be headed in two ways, but another plant's may differ" {
   first = each("", " changes", " partial")
   second = each("", " changes", " partial")
-  expect complaint("plant A\ndate 2027-03-08{first}\nplant B\ndate 2027-03-08{second}")
-    == "accepted"
-  expect complaint("plant A\ndate 2027-03-08{first}\nplant A\ndate 2027-03-08{second}")
-    == if first == second {
-      "accepted"
-    } else {
-      "n:4: 2027-03-08 is already headed another way, at n:2"
-    }
+  expect read("plant A\ndate 2027-03-08{first}\nplant B\ndate 2027-03-08{second}") succeeds
+
+  twice = "plant A\ndate 2027-03-08{first}\nplant A\ndate 2027-03-08{second}"
+  if first == second {
+    expect read(twice) succeeds
+  } else {
+    expect verdict(twice) == "n:4: 2027-03-08 is already headed another way, at n:2"
+  }
 }
 
 test "a wrong list is refused with its line" {
-  expect complaint("{heading}main 1 leaf L1")
+  expect verdict("{heading}main 1 leaf L1")
     == "n:3: expected a list such as `main 2: leaf L3, bud B1`"
-  expect complaint("{heading}main: leaf L1")
+  expect verdict("{heading}main: leaf L1")
     == "n:3: expected `soil`, or a stem and a joint, before the colon"
-  expect complaint("{heading}main 1: root R1")
+  expect verdict("{heading}main 1: root R1")
     == "n:3: expected stem, leaf, bud or flower, not `root`"
 
   organs = each("", "leaf", "leaf L1,", "leaf L1 leaf L2")
-  expect complaint("{heading}main 1: {organs}")
+  expect verdict("{heading}main 1: {organs}")
     == "n:3: expected a kind and a name, such as `leaf L3`"
 }
 
@@ -114,21 +108,21 @@ test "a loss line names organs, and a stem may still be called shed or cut" {
 }
 
 test "a wrong loss line is refused with its line" {
-  expect complaint("plant A\nshed: L1") == "n:2: expected `date YYYY-MM-DD` first"
+  expect verdict("plant A\nshed: L1") == "n:2: expected `date YYYY-MM-DD` first"
 
   names = each("", "L1,", "L1 L2", "leaf L1")
-  expect complaint("{heading}cut: {names}") == "n:3: expected just names, such as `cut: L1, L2`"
+  expect verdict("{heading}cut: {names}") == "n:3: expected just names, such as `cut: L1, L2`"
 }
 
 test "a joint is a whole number from 1 up" {
   number = each("0", "-1", "1.5", "two", "9223372036854775808")
-  expect complaint("{heading}main {number}: leaf L1")
+  expect verdict("{heading}main {number}: leaf L1")
     == "n:3: expected a joint's number, from 1 up, not `{number}`"
 }
 
 test "a name that would hide its stem's lines is refused" {
   name = each("plant", "date", "leaves", "#1", "a:b")
-  expect complaint("{heading}soil: stem {name}") == "n:3: an organ can't be called `{name}`"
+  expect verdict("{heading}soil: stem {name}") == "n:3: an organ can't be called `{name}`"
 }
 
 const spaces: List<Text> = [" ", "  ", "\t", "\u{a0}", "\u{2009}", "\u{202f}", "\u{3000}"]
