@@ -256,6 +256,12 @@ pub fn Model.has_loss_mark(self, at: Size, date: Int) -> Bool {
   is_lost and if @organs[at].parent is some(parent) { @is_standing(parent, date) } else { true }
 }
 
+// Returns the pieces of text that head a date's panel.
+pub fn Model.label(self, date: Int) -> List<Text> {
+  day = "2027-03-0{date + 1}"
+  if @words[date] == "partial" { ["{day} ", "partial"] } else { [day] }
+}
+
 // The chart has a line for each order that a stem has had by the `last` date.
 pub fn Model.tally(self, date: Int, last: Int = date_count - 1) -> List<Text> {
   var counts = List<Int>()

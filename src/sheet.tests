@@ -1,7 +1,7 @@
 import vectors { vec2 }
 import ./helpers { between, made_up_plant, one_date_plant, plant_from }
 import ./model { Day, UpTo30, date_count }
-import ./viewer { Panel, panels_of }
+import ./viewer { Panel, panels_of, size_of }
 
 const four_weeks = """
   plant A
@@ -152,9 +152,7 @@ test "every mark and tally matches a model of the spec" (
     expect List.filled_by(organ_count, at => panel.organ("o{at}")?.class) == expected
     expect panel.organs.size == expected.count(mark => mark is not none)
     expect panel.glows.size == panel.organs.count(organ => organ.class.ends_with(" new"))
-    day = "2027-03-0{date + 1}"
-    label: List<Text> = if made_up.words[date] == "partial" { ["{day} ", "partial"] } else { [day] }
-    expect panel.texts == label + made_up.tally(date)
+    expect panel.texts == made_up.label(date) + made_up.tally(date)
     for at in 0..organ_count {
       drawn = panel.organ("o{at}") else continue
       expect (drawn.base() is not none) == made_up.has_body(at, date)
@@ -268,7 +266,7 @@ test "stages go across and plants go down, apart and inside the picture" (
   second_count: UpTo30,
 ) {
   svg = draw([first_count, second_count].map(count => made_up_plant(seed, count)))
-  [width, height, ..] = viewer.numbers_in(svg.cut_text("width=").1 else "") else panic("no size")
+  (width, height) = size_of(svg)
   panels = panels_of(svg)
   reach = F64(organ_reach)
   var right_edge = 0.0
@@ -354,7 +352,7 @@ test "each numbered line goes through that joint of the main stem" {
 test "a tall tally has room above the next plant, and above the picture's edge" {
   deep = one_date_plant("paired", "main 1: stem A\nA 1: stem B\nB 1: stem C\nC 1: stem D")
   svg = draw([deep])
-  height = viewer.numbers_in(svg.cut_text("height=").1 else "")[0]
+  (_, height) = size_of(svg)
   last = svg.lines().first_where(line => line.contains(">order 4:<")) else panic("it's tallied")
   baseline = viewer.numbers_in(last.cut_text(" y=").1 else "")[0]
   expect panels_of(svg)[0].foot.y + baseline + F64(margin) <= height
@@ -386,11 +384,6 @@ test "a short date that's shown first has all that stood, and the marks of earli
 test "an organ that's only seen again after the range is unobserved, and not shed" {
   panels = panels_of(draw([between(1, 8, plant_from(four_weeks))]))
   expect panels.map(panel => panel.organ("L")?.class) == ["leaf seen", "leaf unobserved"]
-}
-
-fn size_of(svg: Str) -> (F64, F64) {
-  [width, height, ..] = viewer.numbers_in(svg.cut_text("width=").1 else "") else panic("no size")
-  (width, height)
 }
 
 test "starting later only takes panels away, and closes up the row" (
@@ -442,9 +435,7 @@ test "a range has each of its dates once and in order, marked as in the whole se
   expect panels.size == last - first + 1
   for at, panel in panels {
     date = first - 1 + at
-    day = "2027-03-0{date + 1}"
-    label: List<Text> = if made_up.words[date] == "partial" { ["{day} ", "partial"] } else { [day] }
-    expect panel.texts == label + made_up.tally(date, last - 1)
+    expect panel.texts == made_up.label(date) + made_up.tally(date, last - 1)
     expect panel.organs.map(organ => organ.title) == whole[date].organs.map(organ => organ.title)
     expect panel.glows.size == whole[date].glows.size
   }

@@ -56,6 +56,12 @@ pub fn panels_of(svg: Str) -> List<Panel> {
   panels
 }
 
+// Returns the picture's width and height.
+pub fn size_of(svg: Str) -> (F64, F64) {
+  [width, height, ..] = numbers_in(svg.cut_text("width=").1 else "") else panic("no size")
+  (width, height)
+}
+
 fn shift(tag: html.Tag) -> Spot {
   numbers = numbers_in(tag.get("transform") else "translate(0 0)")
   vec2(numbers[0], numbers[1])
