@@ -54,11 +54,12 @@ spec fn has_each_once(organs: [Size], count: Size) -> Bool {
   }) and every organ in 0..count { organs.has(organ) }
 }
 
-// Text is compared by its UTF-8 bytes, which is the order of its code points.
+// Returns the rows for each date that's shown, in order of their organs' names.
 fn rows_by_shown_date(plant: Plant) -> List<List<Row>> {
   claim result.size == plant.shown_count()
   claim every at, rows in result { lists_each_once(rows, plant, plant.shown_stage(at)) }
 
+  // Text is compared by its UTF-8 bytes, which is the order of its code points.
   by_name =
     List.filled_by(plant.organs.size, at => Size(at)).sorted_by(at => plant.organs[at].name[..])
   List.filled_by(plant.shown_count(), at => rows_on(plant.shown_stage(at), by_name, plant))

@@ -15,7 +15,7 @@ const bud_turn = 33.0
 const leaf_turn_from_shoot = 44.0
 
 // A shoot sets out at least this far from its stem, even if it then has to run close beside it.
-// Otherwise the buds or the crosses on the two sides of a narrow fork would hide each other.
+// Otherwise the buds, crosses or squares on the two sides of a narrow fork would hide each other.
 const least_shoot_turn = 22.0
 
 // No stem heads further from upright than an internode may lean.

@@ -1,6 +1,6 @@
 // Decides where along its stem, and on which side, each organ sits. It looks at all the organs that
 // a plant has had by the last date shown, so a seat is kept for one that's still to come, and after
-// one is shed.
+// one is shed or cut.
 import ./notes { Arrangement, Joint }
 import ./plant { Plant, organs_grow_from_stems }
 

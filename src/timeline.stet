@@ -1,5 +1,6 @@
-// Decides how one organ stands on each of its plant's dates. A stage is a date's position among
-// them.
+// What the lists say of one organ on each of its plant's dates: its kind, and whether it's seen or
+// new. A stage is a date's position among all of those dates. `endings.decide` works out when the
+// organ is lost, and `Plant.status` puts the two together.
 import ./notes { Kind, Visit }
 
 // What one date's list says about an organ. A stem is implied if the list leaves it out, but has
