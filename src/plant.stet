@@ -132,9 +132,11 @@ pub fn Plant.shown_count(self) -> Size { @last_shown - @first_shown + 1 }
 
 // Returns the stage of one of the dates that are shown, given its position among those.
 pub fn Plant.shown_stage(self, position: Size) -> Size {
+  require position < @shown_count()
+
   // Other claims rely on this: the dates shown begin at `first_shown` and go up to `last_shown`.
   claim result - position == @first_shown
-  claim (position < @shown_count()) == (result <= @last_shown)
+  claim (position == @shown_count() - 1) == (result == @last_shown)
 
   @first_shown + position
 }
